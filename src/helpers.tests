@@ -1,0 +1,19 @@
+import time
+
+// A time such as "09:30" on the day that the tests' stocktake takes place.
+pub fn at(clock: Str) -> Moment {
+  time.parse("2027-02-28T{clock}:00Z") else panic("a test's time has the form 09:30")
+}
+
+// Makes a scanner's file from rows such as "09:00 count aisle" and "09:05 scan aisle beans 12".
+pub fn scanner_file(rows: [Str]) -> Text {
+  var text = "at,action,zone,sku,quantity\n"
+  for row in rows {
+    var cells: List<Text> = row.words().map(word => "{word}")
+    cells[0] = "{at(cells[0])}"
+    cells.grow_to(5, "")
+    text.add("{cells.join(",")}\n")
+  }
+
+  text
+}
