@@ -1,4 +1,7 @@
 import time
+import ./scanner
+import ./tally
+import ./zone_plan
 
 // A time such as "09:30" on the day that the tests' stocktake takes place.
 pub fn at(clock: Str) -> Moment {
@@ -16,4 +19,11 @@ pub fn scanner_file(rows: [Str]) -> Text {
   }
 
   text
+}
+
+pub const plan_file = "zone,sku\naisle,beans\naisle,rice\nback,rice\ntills,\n"
+
+// Combines these rows of a scanner's file under that plan.
+pub fn tally_of(rows: [Str]) -> tally.Tally {
+  tally.combine(zone_plan.parse(plan_file), scanner.parse(scanner_file(rows)).visits)
 }

@@ -1,0 +1,117 @@
+// Combines the crew's visits into one count for each product.
+import ./names { Sku, Zone }
+import ./scanner { Reading, Visit }
+import ./zone_plan { ZonePlan }
+
+// The latest reading of a product in one zone, and the reading that it replaced, if it's a recount.
+pub data ZoneCount { zone: Zone, reading: Reading, replaced: Reading? }
+
+// Only `Tally.count_of` makes one, so a product that has a Count has all its zones in.
+pub type Count { pub readonly sku: Sku, pub readonly zones: List<ZoneCount> }
+
+pub type Tally {
+  plan: ZonePlan,
+  first_counts: Map<Zone, Visit>,
+  recounts: Map<(Zone, Sku), List<Reading>>,  // Each list is oldest first.
+  // Where each product is planned to be, and anywhere else that it was found.
+  zones_by_sku: Map<Sku, List<Zone>>,
+  pub readonly missing_zones: List<Zone>,
+}
+
+pub type Conflict =
+  | unplanned_zone(Zone)
+  | two_first_counts(Zone)
+  | early_recount(Zone, Moment)
+  | tied_recounts(Zone, Sku, Moment)
+
+pub Conflict is Shown {
+  fn text(self) -> LogLine {
+    match self {
+      :unplanned_zone(zone) => "zone {zone} isn't in the plan"
+      :two_first_counts(zone) => "zone {zone} has two different first counts"
+      :early_recount(zone, at) => "zone {zone} was recounted at {at}, before its first count closed"
+      :tied_recounts(zone, sku, at) => "{sku} has two different recounts in zone {zone} at {at}"
+    }
+  }
+}
+
+// The visits may be in any order, and one that's there twice counts once.
+pub fn combine(plan: ZonePlan, visits: [Visit]) -> Tally {
+  var zones_by_sku = copy plan.zones_by_sku
+  for visit in visits {
+    if not plan.zones.has(visit.zone) { fail Conflict.unplanned_zone(visit.zone) }
+    for sku, _ in visit.readings { zones_by_sku.get_or_insert(sku, []).push_unique(visit.zone) }
+  }
+
+  first_counts = first_counts_in(visits)
+  recounts = recounts_in(visits, first_counts)
+  missing_zones = plan.zones.keys().filter(zone => not first_counts.has(zone))
+  Tally { plan, first_counts, recounts, zones_by_sku, missing_zones }
+}
+
+fn first_counts_in(visits: [Visit]) -> Map<Zone, Visit> {
+  var first_counts = Map<Zone, Visit>()
+  for visit in visits {
+    if visit.is_recount { continue }
+    if first_counts.get(visit.zone) is some(other) and other != visit {
+      fail Conflict.two_first_counts(visit.zone)
+    }
+
+    first_counts[visit.zone] = visit
+  }
+
+  first_counts
+}
+
+fn recounts_in(visits: [Visit], first_counts: Map<Zone, Visit>) -> Map<(Zone, Sku), List<Reading>> {
+  var recounts = Map<(Zone, Sku), List<Reading>>()
+  for visit in visits {
+    if not visit.is_recount { continue }
+
+    // This is a wrong clock, or a file from an earlier stocktake.
+    if first_counts.get(visit.zone) is some(first) and visit.opened < first.closed {
+      fail Conflict.early_recount(visit.zone, visit.opened)
+    }
+
+    for sku, reading in visit.readings {
+      edit readings = recounts.get_or_insert((visit.zone, sku), [])
+      if readings.any(other => other.until == reading.until and other != reading) {
+        fail Conflict.tied_recounts(visit.zone, sku, reading.until)
+      }
+
+      readings.push_unique(reading)
+      readings.sort_by(each => each.until)
+    }
+  }
+
+  recounts
+}
+
+// Every product that's in the plan or was scanned, in order.
+pub fn Tally.skus(self) -> List<Sku> { @zones_by_sku.keys().sorted() }
+
+// Returns none until all the product's zones are in.
+pub fn Tally.count_of(self, sku: Sku) -> Count? {
+  // A product that the plan doesn't place might turn up in any zone.
+  if not @plan.zones_by_sku.has(sku) and not @missing_zones.is_empty() { return none }
+
+  var zones = List<ZoneCount>()
+  for zone in try @zones_by_sku.get(sku) {
+    first = try @first_counts.get(zone)
+    zones.push(zone_count(first, sku, @recounts.get((zone, sku)) else []))
+  }
+
+  Count { sku, zones }
+}
+
+fn zone_count(first: Visit, sku: Sku, recounts: [Reading]) -> ZoneCount {
+  // If the product wasn't scanned, its shelf was empty at some time during the visit.
+  first_reading = first.readings.get(sku)
+    else Reading { units: 0, from: first.opened, until: first.closed }
+  zone = first.zone
+  match recounts {
+    [] => ZoneCount { zone, reading: first_reading, replaced: none }
+    [only] => ZoneCount { zone, reading: only, replaced: first_reading }
+    [.., before, latest] => ZoneCount { zone, reading: latest, replaced: before }
+  }
+}
