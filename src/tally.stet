@@ -17,6 +17,18 @@ pub type Tally {
   zones_by_sku: Map<Sku, List<Zone>>,
   pub readonly missing_zones: List<Zone>,
 }
+  claim has_every_placing(@zones_by_sku, @plan)
+  claim every zone in @plan.zones { @first_counts.has(zone) or @missing_zones.has(zone) }
+
+spec fn has_every_placing(zones_by_sku: Map<Sku, List<Zone>>, plan: ZonePlan) -> Bool {
+  every sku, planned in plan.zones_by_sku {
+    zones_by_sku.get(sku) is some(zones) and every zone in planned { zones.has(zone) }
+  }
+}
+
+spec fn is_in(zone: Zone, visits: [Visit]) -> Bool {
+  any visit in visits { visit.zone == zone and not visit.is_recount }
+}
 
 pub type Conflict =
   | unplanned_zone(Zone)
@@ -37,6 +49,10 @@ pub Conflict is Shown {
 
 // The visits may be in any order, and one that's there twice counts once.
 pub fn combine(plan: ZonePlan, visits: [Visit]) -> Tally {
+  claim if succeeds {
+    identical(result.plan, plan) and every zone, _ in result.first_counts { is_in(zone, visits) }
+  }
+
   var zones_by_sku = copy plan.zones_by_sku
   for visit in visits {
     if not plan.zones.has(visit.zone) { fail Conflict.unplanned_zone(visit.zone) }
@@ -50,6 +66,10 @@ pub fn combine(plan: ZonePlan, visits: [Visit]) -> Tally {
 }
 
 fn first_counts_in(visits: [Visit]) -> Map<Zone, Visit> {
+  claim if succeeds {
+    every zone, _ in result { is_in(zone, visits) }
+  }
+
   var first_counts = Map<Zone, Visit>()
   for visit in visits {
     if visit.is_recount { continue }
@@ -92,6 +112,13 @@ pub fn Tally.skus(self) -> List<Sku> { @zones_by_sku.keys().sorted() }
 
 // Returns none until all the product's zones are in.
 pub fn Tally.count_of(self, sku: Sku) -> Count? {
+  claim if result is some(count) {
+    count.sku == sku and match @plan.zones_by_sku.get(sku) {
+      some(planned) => every zone in planned { @first_counts.has(zone) }
+      none => every zone in @plan.zones { @first_counts.has(zone) }
+    }
+  }
+
   // A product that the plan doesn't place might turn up in any zone.
   if not @plan.zones_by_sku.has(sku) and not @missing_zones.is_empty() { return none }
 
