@@ -7,7 +7,20 @@ import ./zone_plan { ZonePlan }
 pub data ZoneCount { zone: Zone, reading: Reading, replaced: Reading? }
 
 // Only `Tally.count_of` makes one, so a product that has a Count has all its zones in.
-pub type Count { pub readonly sku: Sku, pub readonly zones: List<ZoneCount> }
+pub type Count { pub readonly sku: Sku, pub readonly zones: List<ZoneCount> } where zones.size > 0
+
+// The units in all the product's zones, and the time from the first of those readings to the last.
+pub fn Count.total(self) -> Reading { sum_of(@zones.map(zone => zone.reading)) }
+
+fn sum_of(readings: [Reading]) -> Reading {
+  require readings.size > 0
+
+  Reading {
+    units: readings.sum(reading => reading.units),
+    from: readings.map(reading => reading.from).min() else panic("there's a reading"),
+    until: readings.map(reading => reading.until).max() else panic("there's a reading"),
+  }
+}
 
 pub type Tally {
   plan: ZonePlan,
