@@ -28,6 +28,22 @@ pub data Measure {
 pub fn Measure.due(self) -> Int { @discrepancy - @applied }
 
 pub fn assess(count: Count, books: Books, policy: Policy) -> Finding {
+  // Once what's due has landed, the books hold what was counted, less each later sale and plus each
+  // later delivery, once.
+  claim if result is :measured(measure) {
+    books.on_hand + measure.due()
+      == count.zones.sum(zone => zone.reading.units)
+        - books.sales.filter(sale => sale.at > count.total().until).sum(sale => sale.units)
+        + books.deliveries.filter(load => load.at > count.total().until).sum(load => load.units)
+  }
+
+  // Nothing is measured unless it's certain which sales and deliveries the crew saw.
+  claim if result is :measured(_) {
+    count.zones.all(zone => zone.reading.until < books.complete_until)
+      and books.sales.all(sale => is_clear_of(count, sale))
+      and books.deliveries.all(load => is_clear_of(count, load))
+  }
+
   total = count.total()
   ours = books.adjustments.filter(past => past.stocktake == policy.stocktake)
   if ours.any(past => past.counted_at is some(at) and at > total.until) { return :outdated }
@@ -67,4 +83,70 @@ fn change_after(time: Moment, books: Books) -> Int {
 
 fn units_after(time: Moment, movements: [Movement]) -> Int {
   movements.filter(movement => movement.at > time).sum(movement => movement.units)
+}
+
+// ## The rules
+
+spec fn is_clear_of(count: Count, movement: Movement) -> Bool {
+  count.zones.all(zone => movement.at < zone.reading.from)
+    or count.zones.all(zone => movement.at > zone.reading.until)
+}
+
+// `after` is `before` with one more adjustment: what this measure said was due.
+spec fn has_landed(
+  measure: Measure,
+  count: Count,
+  policy: Policy,
+  before: Books,
+  after: Books,
+) -> Bool {
+  after.adjustments.last() is some(landed)
+    and after.adjustments == before.adjustments + [landed]
+    and landed.units == measure.discrepancy - measure.applied
+    and landed.stocktake == policy.stocktake
+    and landed.counted_at == count.total().until
+    and after.on_hand == before.on_hand + landed.units
+    and after.complete_until == before.complete_until
+    and after.sales == before.sales
+    and after.deliveries == before.deliveries
+}
+
+// It makes no difference how much is sold between counting and uploading.
+pub proof fn later_sale_changes_nothing(
+  count: Count,
+  policy: Policy,
+  before: Books,
+  after: Books,
+  sale: Movement,
+) {
+  require sale.at > count.total().until + policy.margin
+  require after.sales == before.sales + [sale] and after.on_hand == before.on_hand - sale.units
+  require after.complete_until == before.complete_until
+  require after.deliveries == before.deliveries and after.adjustments == before.adjustments
+
+  claim assess(count, after, policy) == assess(count, before, policy)
+}
+
+pub proof fn nothing_is_due_twice(count: Count, policy: Policy, before: Books, after: Books) {
+  require assess(count, before, policy) is :measured(first)
+    and has_landed(first, count, policy, before, after)
+
+  claim assess(count, after, policy) is :measured(again) and again.due() == 0
+}
+
+// A recount leaves the books where they would be if the first count had never been posted.
+pub proof fn recount_posts_the_difference(
+  count: Count,
+  recount: Count,
+  policy: Policy,
+  before: Books,
+  after: Books,
+) {
+  claim if assess(count, before, policy) is :measured(first)
+      and has_landed(first, count, policy, before, after)
+      and assess(recount, before, policy) is :measured(alone)
+      and recount.total().until >= count.total().until {
+    assess(recount, after, policy) is :measured(second)
+      and second.due() == alone.due() - first.due()
+  }
 }

@@ -10,7 +10,14 @@ pub data ZoneCount { zone: Zone, reading: Reading, replaced: Reading? }
 pub type Count { pub readonly sku: Sku, pub readonly zones: List<ZoneCount> } where zones.size > 0
 
 // The units in all the product's zones, and the time from the first of those readings to the last.
-pub fn Count.total(self) -> Reading { sum_of(@zones.map(zone => zone.reading)) }
+pub fn Count.total(self) -> Reading {
+  claim result.units == @zones.sum(zone => zone.reading.units)
+  claim @zones.all(zone => result.from <= zone.reading.from and zone.reading.until <= result.until)
+  claim @zones.any(zone => zone.reading.from == result.from)
+  claim @zones.any(zone => zone.reading.until == result.until)
+
+  sum_of(@zones.map(zone => zone.reading))
+}
 
 fn sum_of(readings: [Reading]) -> Reading {
   require readings.size > 0
