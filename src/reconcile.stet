@@ -14,7 +14,8 @@ pub type Finding =
   | measured(Measure)
   | unsure(Doubt)
   | too_early  // The shop may not have recorded all that was sold before the count.
-  | outdated   // The product has been adjusted from a later count than this one.
+  | not_in_books
+  | outdated  // The product has been adjusted from a later count than this one.
 
 // Why a count can't be compared with the books.
 pub type Doubt = sold_during_count | delivered_during_count | adjusted_by_others
@@ -26,6 +27,9 @@ pub data Measure {
 }
 
 pub fn Measure.due(self) -> Int { @discrepancy - @applied }
+
+// `assess` needs the shop's records from this time on.
+pub fn history_needed(count: Count, policy: Policy) -> Moment { count.total().from - policy.margin }
 
 pub fn assess(count: Count, books: Books, policy: Policy) -> Finding {
   // Once what's due has landed, the books hold what was counted, less each later sale and plus each
