@@ -15,7 +15,25 @@ data Ledger is Json {
 
 data Query is Json { stocktake: Text, since: Moment, skus: List<Text> }
 
-pub shared type FakeShop { ledgers: Map<Text, Ledger> = Map() }
+data Item is Json { id: Text, sku: Text, units: Int, stocktake: Text, counted_at: Moment }
+data Posting is Json { adjustments: List<Item> }
+data Result is Json { id: Text, status: Text, reason: Text? = none }
+
+// What goes wrong with one product's adjustment.
+pub type Mishap =
+  | busy
+  | rejected
+  | no_receipt             // It lands, and is left out of the reply.
+  | crash                  // The request ends in a 500 before it lands.
+  | overtaken(units: Int)  // An earlier run's adjustment with the same id lands just before it.
+
+pub shared type FakeShop {
+  ledgers: Map<Text, Ledger> = Map(),
+  landed_ids: Set<Text> = Set(),
+  mishaps: Map<Text, List<Mishap>> = Map(),
+  // Each request to adjust, as in "beans -3, rice 1".
+  pub readonly postings: List<Text> = [],
+}
 
 pub fn FakeShop.new() -> FakeShop { FakeShop {} }
 
@@ -37,6 +55,17 @@ pub fn FakeShop.set_complete_until(edit self, sku: Str, time: Moment) {
   @ledgers[sku].complete_until = time
 }
 
+// These befall the product's next adjustments, one each.
+pub fn FakeShop.plan_mishaps(edit self, sku: Str, mishaps: [Mishap]) {
+  @mishaps[sku] = mishaps.reversed()
+}
+
+pub fn FakeShop.on_hand(self, sku: Str) -> Int { @ledgers[sku].on_hand }
+
+pub fn FakeShop.adjustments(self, sku: Str) -> List<Int> {
+  @ledgers[sku].adjustments.map(entry => entry.units)
+}
+
 pub FakeShop is Peers {
   fn respond(edit self, request: PeerRequest) -> FakeResponse {
     if request.header("authorization") != "Bearer placeholder-token" {
@@ -46,6 +75,10 @@ pub FakeShop is Peers {
     match request.route {
       ["POST", "stock", "query"] => {
         @answer_query(json.try_decode<Query>(request.body) else panic("a query is well formed"))
+      }
+      ["POST", "stock", "adjustments"] => {
+        posting = json.try_decode<Posting>(request.body) else panic("a posting is well formed")
+        @answer_posting(posting.adjustments, request.at)
       }
       else => FakeResponse { status: 404 }
     }
@@ -65,4 +98,43 @@ fn FakeShop.answer_query(self, query: Query) -> FakeResponse {
   }
 
   FakeResponse { body: json.object().put("products", products).finish() }
+}
+
+fn FakeShop.answer_posting(edit self, items: [Item], now: Moment) -> FakeResponse {
+  @postings.push(items.map(item => "{item.sku} {item.units}").join(", "))
+  var results = List<Result>()
+  for item in items {
+    expect item.units != 0
+    id = item.id
+    mishap = @mishaps.get_or_insert(item.sku, []).pop()
+    match mishap {
+      none => results.push(Result { id, status: @apply(item, now) })
+      some(:busy) => results.push(Result { id, status: "retry" })
+      some(:rejected) => results.push(Result { id, status: "rejected", reason: "it's delisted" })
+      some(:no_receipt) => _ = @apply(item, now)
+      some(:crash) => return FakeResponse { status: 500 }
+      some(:overtaken(units)) => {
+        _ = @apply(Item { ..item, units }, now)
+        results.push(Result { id, status: @apply(item, now) })
+      }
+    }
+  }
+
+  FakeResponse { body: json.object().put("results", results.reversed()).finish() }
+}
+
+fn FakeShop.apply(edit self, item: Item, now: Moment) -> Text {
+  if @landed_ids.has(item.id) { return "duplicate" }
+
+  @landed_ids.add(item.id)
+  edit ledger = @ledgers[item.sku]
+  ledger.on_hand += item.units
+  ledger.adjustments.push(Entry {
+    at: now,
+    units: item.units,
+    stocktake: item.stocktake,
+    counted_at: item.counted_at,
+  })
+
+  "applied"
 }

@@ -16,6 +16,7 @@ data Options {
   plan: cli.File,                  // the zones, and the products in each
   margin: Margin = 0s,             // a sale this close to a count calls for a recount
   batch: posting.BatchSize = 200,  // products in each request
+  dry_run: Bool,                   // report what's due, and post nothing
 }
 
 Options is cli.Cli { files as "FILE", name as "--name NAME" }
@@ -51,14 +52,24 @@ fn read_input(file: cli.File) -> Text {
 }
 
 fn run(options: Options) -> u8 {
+  claim if options.dry_run { shop.Shop.post never called }
+
   store = shop.configured() catch e { fail bad_input("{e}") }
   combined = read_tally(options)
   skus = combined.skus()
   counts = skus.filter_map(sku => combined.count_of(sku))
 
   policy = Policy { stocktake: options.name, margin: options.margin }
-  outcomes = posting.survey(store, counts, policy, options.batch) catch e {
+  var outcomes = posting.survey(store, counts, policy, options.batch) catch e {
     fail Stop { exit_code: 3, message: "can't read the shop's books, so nothing was posted: {e}" }
+  }
+
+  if not options.dry_run {
+    // The report still has to say what landed. What didn't is unconfirmed, which sets the exit
+    // code.
+    posting.post_all(store, edit outcomes, policy, options.batch) catch e {
+      Log.line("stocktake: posting stopped, and it's safe to run this again: {e}")
+    }
   }
 
   io.write_stdout(report.text(outcomes, combined.missing_zones, skus.size - counts.size)) catch e {

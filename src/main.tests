@@ -3,7 +3,7 @@ import server/scenarios {
   Behavior, CommandResult, Peers, checkpoint, peer_address, run_command, set_peer,
   set_peer_behavior, write_file,
 }
-import ./fake_shop { FakeShop }
+import ./fake_shop { FakeShop, Mishap }
 import ./helpers { at, plan_file, scanner_file }
 
 with scenarios
@@ -42,8 +42,11 @@ test "sales and deliveries since the count are allowed for" {
     Peers.sell("beans", at("10:00"), 4)
     Peers.deliver("rice", at("13:00"), 48)
     expect stocktake("a.csv b.csv --batch {each(1, 200)}") == CommandResult {
-      stdout: "beans: discrepancy -3, due -3\nrice: discrepancy +1, due +1\n2 products, 2 due\n",
+      stdout: "beans: discrepancy -3, posted -3\nrice: discrepancy +1, posted +1\n"
+        + "2 products, 2 adjusted\n",
     }
+
+    expect Peers.on_hand("beans") == 12 - 4 and Peers.on_hand("rice") == 25 + 48
   })
 }
 
@@ -54,11 +57,12 @@ test "a product waits for a zone that's missing or isn't closed" {
     expect run.exit_code == 0
     expect run.stderr == "stocktake: b.csv: zone back isn't closed, so that visit is left out\n"
     expect run.stdout == """
-      beans: discrepancy -3, due -3
+      beans: discrepancy -3, posted -3
       Zones not in yet: back, tills
-      2 products, 1 due, 1 waiting for a zone
+      2 products, 1 adjusted, 1 waiting for a zone
 
       """
+    expect Peers.postings == ["beans -3"]
   })
 }
 
@@ -76,6 +80,7 @@ test "the report says why a product couldn't be measured" {
       3 products, 1 held for a recount, 1 waiting for the shop, 1 failed
 
       """
+    expect Peers.postings.is_empty()
   })
 }
 
@@ -109,5 +114,119 @@ test "books that can't be read, or are incomplete, end the run" {
     )
     run = stocktake("a.csv b.csv")
     expect run.exit_code == 3 and run.stdout == "" and run.stderr.contains("nothing was posted")
+  })
+}
+
+// ## Posting
+
+fn write_recount(file: Str, clock: Str, beans: Int) {
+  write_file(file, scanner_file([
+    "{clock} recount aisle",
+    "{clock} scan aisle beans {beans}",
+    "{clock} close aisle",
+  ]))
+}
+
+test "a dry run reports what's due, and posts nothing" {
+  with_shop(() => {
+    expect stocktake("a.csv b.csv --dry-run") == CommandResult {
+      stdout: "beans: discrepancy -3, due -3\nrice: discrepancy +1, due +1\n2 products, 2 due\n",
+    }
+
+    expect Peers.postings.is_empty()
+  })
+}
+
+test "adjustments go in bulk, and a second run has nothing to post" {
+  with_shop(() => {
+    expect stocktake("a.csv b.csv").exit_code == 0
+    Peers.sell("beans", at("20:00"), 1)
+    expect stocktake("b.csv a.csv a.csv")
+      == CommandResult { stdout: "2 products, 2 already right\n" }
+    expect Peers.postings == ["beans -3, rice 1"]
+  })
+}
+
+test "each recount posts the difference from what was applied" {
+  with_shop(() => {
+    _ = stocktake("a.csv b.csv")
+    Peers.sell("beans", at("13:00"), 4)
+    write_recount("c.csv", "14:00", 10)
+    expect stocktake("a.csv b.csv c.csv").stdout
+      .starts_with("beans: discrepancy -1, already applied -3, posted +2\n")
+
+    write_recount("d.csv", "15:00", 8)
+    expect stocktake("a.csv b.csv c.csv d.csv").exit_code == 0
+    expect Peers.adjustments("beans") == [-3, 2, -2] and Peers.on_hand("beans") == 8
+  })
+}
+
+test "a run that lacks a recount's file doesn't undo it" {
+  with_shop(() => {
+    write_recount("c.csv", "14:00", 14)
+    _ = stocktake("a.csv b.csv c.csv")
+    run = stocktake("a.csv b.csv")
+    expect run.exit_code == 1 and run.stdout.contains("beans: failed: it was adjusted from a later")
+    expect Peers.adjustments("beans") == [-1]
+  })
+}
+
+test "only the adjustments that didn't land are sent again" {
+  with_shop(() => {
+    (mishap, resent) = each((Mishap.busy, true), (Mishap.crash, true), (Mishap.no_receipt, false))
+    Peers.plan_mishaps("rice", [mishap])
+    run = stocktake("a.csv b.csv")
+    expect run.exit_code == 0 and run.stdout.ends_with("2 products, 2 adjusted\n")
+    expect Peers.postings[0] == "beans -3, rice 1"
+    expect Peers.postings[1..].join(";") == if resent { "rice 1" } else { "" }
+    expect Peers.adjustments("beans") == [-3] and Peers.adjustments("rice") == [1]
+  })
+}
+
+test "nothing is sent again when just the reply was lost" {
+  with_shop(() => {
+    set_peer_behavior("shop", Behavior { path: "/stock/adjustments", delay: 60s })
+    expect stocktake("a.csv b.csv").exit_code == 0
+    expect Peers.postings == ["beans -3, rice 1"]
+  })
+}
+
+test "if an earlier run's adjustment lands first, the rest is posted after it" {
+  with_shop(() => {
+    Peers.plan_mishaps("beans", [:overtaken(-5)])
+    expect stocktake("a.csv b.csv").exit_code == 0
+    expect Peers.adjustments("beans") == [-5, 2]
+  })
+}
+
+test "a rejected adjustment is reported, and isn't sent again until the next run" {
+  with_shop(() => {
+    Peers.plan_mishaps("beans", [:rejected])
+    run = stocktake("a.csv b.csv")
+    expect run.exit_code == 1
+    expect run.stdout.starts_with("beans: discrepancy -3, the shop rejected -3: it's delisted\n")
+    expect stocktake("a.csv b.csv").exit_code == 0
+    expect Peers.postings == ["beans -3, rice 1", "beans -3"]
+  })
+}
+
+test "a product that keeps failing is tried five times, and doesn't hold up the others" {
+  with_shop(() => {
+    Peers.plan_mishaps("beans", List.filled(9, Mishap.busy))
+    run = stocktake("a.csv b.csv --batch 1")
+    expect run.exit_code == 3 and run.stdout.starts_with("beans: discrepancy -3, unconfirmed -3\n")
+    expect Peers.postings == List<Text>.filled(5, "beans -3") + ["rice 1"]
+  })
+}
+
+test "posting stops if the shop is broken or refuses the request" {
+  with_shop(() => {
+    (status, tries) = each((500, 5), (403, 1))
+    set_peer_behavior("shop", Behavior { path: "/stock/adjustments", response: :status(status) })
+    since = checkpoint()
+    run = stocktake("a.csv b.csv --batch 1")
+    expect run.exit_code == 3 and run.stderr.contains("posting stopped")
+    expect run.stdout.ends_with("2 products, 1 due, 1 unconfirmed\n")
+    expect since.outgoing_calls("POST /stock/adjustments").size == tries
   })
 }

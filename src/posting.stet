@@ -1,12 +1,37 @@
 // Brings the shop's books into line with the counts, a batch of products at a time.
-import ./reconcile { Finding, Policy }
-import ./shop { Shop }
+import backoff
+import error
+import ./reconcile { Finding, Measure, Policy }
+import ./shop { Adjustment, Shop }
 import ./tally { Count }
+
+const max_attempts = 5
 
 pub type BatchSize = Int where it >= 1
 
 // How one product stands.
-pub data Outcome { count: Count, finding: Finding }
+pub data Outcome {
+  count: Count,
+  finding: Finding,
+  progress: Progress = :unsent,
+  posted: Int = 0,  // the units that landed during this run
+}
+
+pub type Progress = unsent | sent | rejected(reason: Text)
+
+pub fn Outcome.is_due(self) -> Bool {
+  @finding is :measured(measure) and measure.due() != 0 and @progress is not :rejected(_)
+}
+
+fn Outcome.measure(self) -> Measure {
+  :measured(measure) = @finding else panic("only a measured product is posted")
+  measure
+}
+
+fn Outcome.update(edit self, finding: Finding) {
+  if finding is :measured(measure) { @posted += measure.applied - @measure().applied }
+  @finding = finding
+}
 
 // Compares each count with the shop's books, and changes nothing.
 pub fn survey(shop: Shop, counts: [Count], policy: Policy, batch_size: BatchSize) -> List<Outcome> {
@@ -27,4 +52,70 @@ fn read_findings(shop: Shop, counts: [Count], policy: Policy) -> List<Finding> {
     some(books) => reconcile.assess(count, books, policy)
     none => Finding.not_in_books
   })
+}
+
+// Posts what's due. This fails if the shop stops answering, and `outcomes` then shows how far it
+// got.
+pub fn post_all(shop: Shop, edit outcomes: [Outcome], policy: Policy, batch_size: BatchSize) {
+  var due = List<Size>()
+  for index, outcome in outcomes {
+    if outcome.is_due() { due.push(index) }
+  }
+
+  for batch in due.chunks(batch_size) { post_batch(shop, edit outcomes, batch, policy) }
+}
+
+// Here and below, a batch is a list of positions in `outcomes`.
+fn post_batch(shop: Shop, edit outcomes: [Outcome], batch: [Size], policy: Policy) {
+  var open = copy batch, retries = backoff.Backoff.new(max_attempts, first_delay: 1s)
+  loop {
+    var failure: error.Error? = none
+    send(shop, edit outcomes, open, policy) catch e {
+      if is_final(e) { fail e }
+      failure = e
+    }
+
+    open.retain(index => outcomes[index].is_due())
+    if open.is_empty() { return }
+
+    // One with no receipt may have landed all the same, so the books decide what's sent again.
+    may_retry = retries.wait()
+    reread(shop, edit outcomes, open, policy)
+    open.retain(index => outcomes[index].is_due())
+    if open.is_empty() { return }
+
+    if not may_retry {
+      // A few products that keep failing don't hold up the other batches, but a broken shop does.
+      if failure is some(e) { fail e }
+      return
+    }
+  }
+}
+
+// The shop refused the whole request, as it would again, perhaps because the token can't write.
+fn is_final(e: error.Error) -> Bool { e.had_no_effect() and not backoff.is_retryable(e) }
+
+fn send(shop: Shop, edit outcomes: [Outcome], batch: [Size], policy: Policy) {
+  var adjustments = List<Adjustment>()
+  for index in batch {
+    edit outcome = outcomes[index]
+    outcome.progress = :sent
+    adjustments.push(Adjustment.new(policy.stocktake, outcome.count, outcome.measure()))
+  }
+
+  receipts = shop.post(adjustments)
+  for position, index in batch {
+    receipt = receipts.get(adjustments[position].id) else continue
+    edit outcome = outcomes[index]
+    match receipt.status {
+      :applied => outcome.update(:measured(outcome.measure().after_landing()))
+      :rejected => outcome.progress = :rejected(receipt.reason)
+      :duplicate | :retry => {}
+    }
+  }
+}
+
+fn reread(shop: Shop, edit outcomes: [Outcome], batch: [Size], policy: Policy) {
+  findings = read_findings(shop, batch.map(index => outcomes[index].count), policy)
+  for position, index in batch { outcomes[index].update(findings[position]) }
 }

@@ -28,6 +28,10 @@ pub data Measure {
 
 pub fn Measure.due(self) -> Int { @discrepancy - @applied }
 
+pub fn Measure.after_landing(self) -> Measure {
+  Measure { ..self, applied: @discrepancy, adjustments: @adjustments + 1 }
+}
+
 // `assess` needs the shop's records from this time on.
 pub fn history_needed(count: Count, policy: Policy) -> Moment { count.total().from - policy.margin }
 

@@ -1,19 +1,27 @@
 // What a run prints: a line for each product that isn't simply right, and then the totals.
+import printf
 import ./names { Zone }
 import ./posting { Outcome }
-import ./reconcile { Doubt }
+import ./reconcile { Doubt, Measure }
 
 pub table Status | label: Str             | exit_code: u8 {
+  adjusted       | "adjusted"             | 0
   right          | "already right"        | 0
   due            | "due"                  | 0
   held           | "held for a recount"   | 0
   waiting        | "waiting for the shop" | 0
   failed         | "failed"               | 1
+  unconfirmed    | "unconfirmed"          | 3
 }
 
 fn status_of(outcome: Outcome) -> Status {
   match outcome.finding {
-    :measured(measure) => if measure.due() == 0 { :right } else { :due }
+    :measured(measure) if measure.due() == 0 => if outcome.posted == 0 { :right } else { :adjusted }
+    :measured(_) => match outcome.progress {
+      :unsent => :due
+      :sent => :unconfirmed
+      :rejected(_) => :failed
+    }
     :unsure(_) => :held
     :too_early => :waiting
     :not_in_books | :outdated => :failed
@@ -45,11 +53,26 @@ pub fn text(outcomes: [Outcome], missing_zones: [Zone], uncounted: Int) -> Text 
 
 fn describe(outcome: Outcome) -> Text {
   match outcome.finding {
-    :measured(measure) => "discrepancy {signed(measure.discrepancy)}, due {signed(measure.due())}"
+    :measured(measure) => describe_measure(measure, outcome)
     :unsure(doubt) => "held for a recount: {describe_doubt(doubt)}"
     :too_early => "waiting for the shop's records to reach {outcome.count.total().until}"
     :not_in_books => "failed: the shop doesn't know this product"
     :outdated => "failed: it was adjusted from a later count, which isn't in these files"
+  }
+}
+
+fn describe_measure(measure: Measure, outcome: Outcome) -> Text {
+  var line = "discrepancy {signed(measure.discrepancy)}"
+  earlier = measure.applied - outcome.posted
+  if earlier != 0 { line.add(", already applied {signed(earlier)}") }
+  if outcome.posted != 0 { line.add(", posted {signed(outcome.posted)}") }
+  if measure.due() == 0 { return line }
+
+  due = signed(measure.due())
+  line + match outcome.progress {
+    :unsent => ", due {due}"
+    :sent => ", unconfirmed {due}"
+    :rejected(reason) => ", the shop rejected {due}: {printf.replace_control_chars(reason)}"
   }
 }
 

@@ -3,6 +3,8 @@ import json { Json }
 import web
 import ./books { Books }
 import ./names { Name, Sku }
+import ./reconcile { Measure }
+import ./tally { Count }
 
 // This is also what keeps the sums of `books.Units` from overflowing.
 const max_reply_bytes = 256 << 20
@@ -29,4 +31,50 @@ pub fn Shop.read_books(self, stocktake: Name, since: Moment, skus: [Sku]) -> Map
   }
 
   @api.request("/stock/query", call).parse_json<QueryReply>().products
+}
+
+pub type Adjustment {
+  pub readonly id: Text,
+  sku: Sku,
+  units: Int,
+  stocktake: Name,
+  counted_at: Moment,
+}
+
+Adjustment is Json
+
+// The id numbers the product's adjustments within the stocktake, and the shop applies each id once.
+// So of all the adjustments that were worked out from the same `applied`, whether by a resend, by a
+// later run or by another computer, only one can land. That's why the units aren't part of the id.
+pub fn Adjustment.new(stocktake: Name, count: Count, measure: Measure) -> Adjustment {
+  claim result.sku == count.sku and result.units == measure.discrepancy - measure.applied
+  claim result.stocktake == stocktake and result.counted_at == count.total().until
+
+  Adjustment {
+    id: "{stocktake.percent_encode()}/{count.sku.percent_encode()}/{measure.adjustments + 1}",
+    sku: count.sku,
+    units: measure.due(),
+    stocktake,
+    counted_at: count.total().until,
+  }
+}
+
+pub type Verdict =
+  | applied
+  | duplicate  // An adjustment with this id has already landed, though its units may differ.
+  | retry
+  | rejected
+
+pub data Receipt is Json { id: Text, status: Verdict, reason: Text = "" }
+
+data Posting is Json { adjustments: List<Adjustment> }
+data PostingReply is Json { results: List<Receipt> }
+
+// Returns the receipts by id. If this fails, any of the adjustments may have landed. The client
+// only sends them again by itself if the shop says that it did nothing, as with a 429.
+pub fn Shop.post(self, adjustments: [Adjustment]) -> Map<Text, Receipt> {
+  body = json.encode(Posting { adjustments })
+  call = web.Request { method: "POST", body: :json(body), max_body: max_reply_bytes }
+  reply = @api.request("/stock/adjustments", call).parse_json<PostingReply>()
+  Map.of(reply.results, receipt => (receipt.id, receipt))
 }
