@@ -5,3 +5,4 @@ limits src/main.stet
   may run nothing
   may connect to $SHOP_URL with SHOP_TOKEN
   may read args
+  may edit $--sheet

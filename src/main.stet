@@ -3,6 +3,7 @@ import io
 import ./names { Name }
 import ./posting
 import ./reconcile { Policy }
+import ./recount_sheet
 import ./report
 import ./scanner { Visit }
 import ./shop
@@ -11,12 +12,14 @@ import ./zone_plan
 
 // Posts a crew's shelf counts to the shop at SHOP_URL, with the token in SHOP_TOKEN.
 data Options {
-  files: Files,                    // all the scanners' files so far, with any recounts
-  name: Name,                      // names this stocktake, and is the same in each of its runs
-  plan: cli.File,                  // the zones, and the products in each
-  margin: Margin = 0s,             // a sale this close to a count calls for a recount
-  batch: posting.BatchSize = 200,  // products in each request
-  dry_run: Bool,                   // report what's due, and post nothing
+  files: Files,                         // all the scanners' files so far, with any recounts
+  name: Name,                           // names this stocktake, and is the same in each of its runs
+  plan: cli.File,                       // the zones, and the products in each
+  sheet: cli.File,                      // where to write the recount sheet
+  large: recount_sheet.Threshold = 10,  // a discrepancy of this many units calls for a recount
+  margin: Margin = 0s,                  // a sale this close to a count calls for a recount
+  batch: posting.BatchSize = 200,       // products in each request
+  dry_run: Bool,                        // report what's due, and post nothing
 }
 
 Options is cli.Cli { files as "FILE", name as "--name NAME" }
@@ -51,10 +54,18 @@ fn read_input(file: cli.File) -> Text {
   io.read_text(file.path()) catch e { fail bad_input("{e}") }
 }
 
+fn check_sheet_is_not_input(options: Options) {
+  for input in options.files + [options.plan] {
+    is_same = io.is_same_file(input.path(), options.sheet.path()) catch e { fail bad_input("{e}") }
+    if is_same { fail bad_input("the recount sheet would overwrite {input}") }
+  }
+}
+
 fn run(options: Options) -> u8 {
   claim if options.dry_run { shop.Shop.post never called }
 
   store = shop.configured() catch e { fail bad_input("{e}") }
+  check_sheet_is_not_input(options)
   combined = read_tally(options)
   skus = combined.skus()
   counts = skus.filter_map(sku => combined.count_of(sku))
@@ -74,6 +85,10 @@ fn run(options: Options) -> u8 {
 
   io.write_stdout(report.text(outcomes, combined.missing_zones, skus.size - counts.size)) catch e {
     return io.report(3, "stocktake: the report was lost: {e}")
+  }
+
+  io.save(options.sheet.path(), recount_sheet.text(outcomes, options.large)) catch e {
+    return io.report(3, "stocktake: can't write the recount sheet: {e}")
   }
 
   report.exit_code(outcomes)

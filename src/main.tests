@@ -1,6 +1,6 @@
 // These tests run the real main against a fake shop, on the morning after the count.
 import server/scenarios {
-  Behavior, CommandResult, Peers, checkpoint, peer_address, run_command, set_peer,
+  Behavior, CommandResult, Peers, checkpoint, peer_address, read_file, run_command, set_peer,
   set_peer_behavior, write_file,
 }
 import ./fake_shop { FakeShop, Mishap }
@@ -34,7 +34,7 @@ fn with_shop(story: fn()) {
 }
 
 fn stocktake(arguments: Str) -> CommandResult {
-  run_command("--name spring --plan plan.csv {arguments}")
+  run_command("--name spring --plan plan.csv --sheet sheet.csv {arguments}")
 }
 
 test "sales and deliveries since the count are allowed for" {
@@ -228,5 +228,87 @@ test "posting stops if the shop is broken or refuses the request" {
     expect run.exit_code == 3 and run.stderr.contains("posting stopped")
     expect run.stdout.ends_with("2 products, 1 due, 1 unconfirmed\n")
     expect since.outgoing_calls("POST /stock/adjustments").size == tries
+  })
+}
+
+// ## The recount sheet
+
+fn sheet_rows() -> List<Text> {
+  text = read_file("sheet.csv") else panic("there's a sheet")
+  text.lines()[1..].map(line => copy line)
+}
+
+test "a large discrepancy is posted, and stays on the sheet until two counts agree" {
+  with_shop(() => {
+    Peers.stock("beans", 22)
+    expect stocktake("a.csv b.csv --large 11 --dry-run").exit_code == 0 and sheet_rows().is_empty()
+
+    for _ in 0..2 {
+      expect stocktake("a.csv b.csv").exit_code == 0
+      expect sheet_rows() == ["aisle,beans,large discrepancy"]
+    }
+
+    write_recount("c.csv", "14:00", 120)
+    _ = stocktake("a.csv b.csv c.csv c.csv")
+    expect sheet_rows() == ["aisle,beans,large discrepancy"]
+
+    Peers.sell("beans", at("14:30"), 3)
+    write_recount("d.csv", "15:00", 117)
+    _ = stocktake("a.csv b.csv c.csv d.csv")
+    expect sheet_rows().is_empty() and Peers.adjustments("beans") == [-10, 108]
+  })
+}
+
+test "a product that sold between two zones' counts is held until both are recounted" {
+  with_shop(() => {
+    Peers.sell("rice", at("10:00"), 1)
+    write_file("c.csv", scanner_file([
+      "14:00 recount back",
+      "14:00 scan back rice 20",
+      "14:00 close back",
+    ]))
+    write_file("d.csv", scanner_file([
+      "14:05 recount aisle",
+      "14:05 scan aisle rice 4",
+      "14:05 close aisle",
+    ]))
+    for files in ["a.csv b.csv", "a.csv b.csv c.csv"] {
+      expect stocktake(files).exit_code == 0 and Peers.adjustments("rice").is_empty()
+      expect sheet_rows() == ["aisle,rice,sold during the count", "back,rice,sold during the count"]
+    }
+
+    expect stocktake("a.csv b.csv c.csv d.csv").exit_code == 0
+    expect sheet_rows().is_empty() and Peers.on_hand("rice") == 24
+  })
+}
+
+test "the shop is asked for the sales inside the margin" {
+  with_shop(() => {
+    Peers.sell("beans", at("09:00"), 1)
+    expect stocktake("a.csv --margin 1m").exit_code == 0
+    expect sheet_rows() == ["aisle,beans,sold during the count"]
+  })
+}
+
+test "the sheet never overwrites an input" {
+  with_shop(() => {
+    run = run_command("--name spring --plan plan.csv --sheet {each("./a.csv", "plan.csv")} a.csv")
+    expect run.exit_code == 2 and run.stderr.contains("would overwrite")
+  })
+}
+
+test "the last sheet is kept if the books can't be read" {
+  with_shop(() => {
+    _ = stocktake("a.csv --large 1")
+    set_peer("shop", :down)
+    expect stocktake("a.csv").exit_code == 3 and sheet_rows().size == 1
+  })
+}
+
+test "a sheet that can't be written fails the run, which still says what it posted" {
+  with_shop(() => {
+    run = run_command("--name spring --plan plan.csv --sheet gone/sheet.csv a.csv")
+    expect run.exit_code == 3 and run.stderr.contains("can't write the recount sheet")
+    expect run.stdout.starts_with("beans: discrepancy -3, posted -3\n")
   })
 }

@@ -18,12 +18,17 @@ pub type Finding =
   | outdated  // The product has been adjusted from a later count than this one.
 
 // Why a count can't be compared with the books.
-pub type Doubt = sold_during_count | delivered_during_count | adjusted_by_others
+pub table Doubt          | message: Str {
+  sold_during_count      | "sold during the count"
+  delivered_during_count | "delivered during the count"
+  adjusted_by_others     | "adjusted by someone else since the count"
+}
 
 pub data Measure {
-  discrepancy: Int,  // the count, less what the books held then apart from `applied`
-  applied: Int,      // the sum of this stocktake's adjustments so far
-  adjustments: Int,  // how many of those there are
+  discrepancy: Int,    // the count, less what the books held then apart from `applied`
+  applied: Int,        // the sum of this stocktake's adjustments so far
+  adjustments: Int,    // how many of those there are
+  is_confirmed: Bool,  // whether a recount of every zone agrees with the count before it
 }
 
 pub fn Measure.due(self) -> Int { @discrepancy - @applied }
@@ -33,7 +38,10 @@ pub fn Measure.after_landing(self) -> Measure {
 }
 
 // `assess` needs the shop's records from this time on.
-pub fn history_needed(count: Count, policy: Policy) -> Moment { count.total().from - policy.margin }
+pub fn history_needed(count: Count, policy: Policy) -> Moment {
+  from = count.total().from
+  min(from, count.replaced_total()?.from else from) - policy.margin
+}
 
 pub fn assess(count: Count, books: Books, policy: Policy) -> Finding {
   // Once what's due has landed, the books hold what was counted, less each later sale and plus each
@@ -60,7 +68,18 @@ pub fn assess(count: Count, books: Books, policy: Policy) -> Finding {
 
   applied = ours.sum(past => past.units)
   book_at_count = books.on_hand - applied - change_after(total.until, books)
-  :measured(Measure { discrepancy: total.units - book_at_count, applied, adjustments: ours.size })
+  :measured(Measure {
+    discrepancy: total.units - book_at_count,
+    applied,
+    adjustments: ours.size,
+    is_confirmed: count.replaced_total() is some(earlier) and agree(earlier, total, books),
+  })
+}
+
+// Two counts agree if what was sold and delivered between them explains their difference.
+fn agree(earlier: Reading, later: Reading, books: Books) -> Bool {
+  earlier.units + change_after(earlier.until, books)
+    == later.units + change_after(later.until, books)
 }
 
 fn doubt_about(total: Reading, books: Books, policy: Policy) -> Doubt? {

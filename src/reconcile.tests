@@ -100,3 +100,14 @@ test "someone else's adjustment since the count leaves it in doubt until it's re
   expect assess(rice(), books, policy) == :unsure(:adjusted_by_others)
   expect measure(rice(recounts(5, 19)), books).due() == -1
 }
+
+test "a recount confirms the count before it if sales and deliveries explain the difference" {
+  books = opening(60).sell("12:00", 3).deliver("13:00", 10).sell("15:00", 1)
+  expect not measure(rice(), books).is_confirmed
+  expect measure(rice(recounts(2, 30)), books).is_confirmed
+  expect not measure(rice(recounts(5, 20)), books).is_confirmed
+}
+
+test "a recount of just one zone confirms nothing" {
+  expect not measure(rice(recounts(5, 20)[..3]), opening(60)).is_confirmed
+}

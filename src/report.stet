@@ -2,7 +2,7 @@
 import printf
 import ./names { Zone }
 import ./posting { Outcome }
-import ./reconcile { Doubt, Measure }
+import ./reconcile { Measure }
 
 pub table Status | label: Str             | exit_code: u8 {
   adjusted       | "adjusted"             | 0
@@ -54,7 +54,7 @@ pub fn text(outcomes: [Outcome], missing_zones: [Zone], uncounted: Int) -> Text 
 fn describe(outcome: Outcome) -> Text {
   match outcome.finding {
     :measured(measure) => describe_measure(measure, outcome)
-    :unsure(doubt) => "held for a recount: {describe_doubt(doubt)}"
+    :unsure(doubt) => "held for a recount: {doubt.message}"
     :too_early => "waiting for the shop's records to reach {outcome.count.total().until}"
     :not_in_books => "failed: the shop doesn't know this product"
     :outdated => "failed: it was adjusted from a later count, which isn't in these files"
@@ -74,12 +74,6 @@ fn describe_measure(measure: Measure, outcome: Outcome) -> Text {
     :sent => ", unconfirmed {due}"
     :rejected(reason) => ", the shop rejected {due}: {printf.replace_control_chars(reason)}"
   }
-}
-
-table describe_doubt(doubt: Doubt) -> Str {
-  :sold_during_count      => "sold during the count"
-  :delivered_during_count => "delivered during the count"
-  :adjusted_by_others     => "adjusted by someone else since the count"
 }
 
 fn signed(units: Int) -> Text {

@@ -5,6 +5,7 @@ import ./zone_plan { ZonePlan }
 
 // The latest reading of a product in one zone, and the reading that it replaced, if it's a recount.
 pub data ZoneCount { zone: Zone, reading: Reading, replaced: Reading? }
+  where (replaced?.until else reading.until) <= reading.until
 
 // Only `Tally.count_of` makes one, so a product that has a Count has all its zones in.
 pub type Count { pub readonly sku: Sku, pub readonly zones: List<ZoneCount> } where zones.size > 0
@@ -17,6 +18,12 @@ pub fn Count.total(self) -> Reading {
   claim @zones.any(zone => zone.reading.until == result.until)
 
   sum_of(@zones.map(zone => zone.reading))
+}
+
+// The same for the readings that those replaced, or none unless every zone has been recounted.
+pub fn Count.replaced_total(self) -> Reading? {
+  replaced = @zones.filter_map(zone => zone.replaced)
+  if replaced.size == @zones.size { sum_of(replaced) } else { none }
 }
 
 fn sum_of(readings: [Reading]) -> Reading {
