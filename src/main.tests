@@ -1,7 +1,8 @@
 // These tests run the real main against a fake shop, on the morning after the count.
+import tasks
 import server/scenarios {
   Behavior, CommandResult, Peers, checkpoint, peer_address, read_file, run_command, set_peer,
-  set_peer_behavior, write_file,
+  set_peer_behavior, wait, write_file,
 }
 import ./fake_shop { FakeShop, Mishap }
 import ./helpers { at, plan_file, scanner_file }
@@ -310,5 +311,47 @@ test "a sheet that can't be written fails the run, which still says what it post
     run = run_command("--name spring --plan plan.csv --sheet gone/sheet.csv a.csv")
     expect run.exit_code == 3 and run.stderr.contains("can't write the recount sheet")
     expect run.stdout.starts_with("beans: discrepancy -3, posted -3\n")
+  })
+}
+
+// ## Failures and races
+
+test "whatever fails, each adjustment lands once" {
+  with_shop(() => {
+    run = simulate(() => stocktake("a.csv b.csv --batch {each(1, 2)}"))
+    if run.exit_code == 0 {
+      expect Peers.on_hand("beans") == 12 and Peers.on_hand("rice") == 25
+    }
+
+    // A request that failed may still be on its way as the next run begins.
+    Peers.sell("beans", at("20:00"), 2)
+    expect stocktake("a.csv b.csv").exit_code == 0
+    wait(2m)
+    expect Peers.adjustments("beans") == [-3] and Peers.adjustments("rice") == [1]
+  })
+}
+
+test "whatever befell the first count's run, a recount leaves the books right" {
+  with_shop(() => {
+    _ = simulate(() => stocktake("a.csv b.csv"))
+    write_recount("c.csv", "14:00", 14)
+    expect stocktake("a.csv b.csv c.csv").exit_code == 0
+    wait(2m)
+    expect Peers.on_hand("beans") == 14 and Peers.on_hand("rice") == 25
+  })
+}
+
+test "several people can post at once, even if just one has the recount" {
+  with_shop(() => {
+    write_recount("c.csv", "14:00", 14)
+    files = ["a.csv b.csv", "a.csv b.csv c.csv", "a.csv b.csv"]
+    set_peer("shop", each(:ok, :flaky(30)))
+    runs = simulate(only: [], () => tasks.map_index(3, i => stocktake(files[i])))
+    wait(2m)
+    if runs[1].exit_code == 0 { expect Peers.on_hand("beans") == 14 }
+
+    set_peer("shop", :ok)
+    expect stocktake("a.csv b.csv c.csv").exit_code == 0
+    expect Peers.on_hand("beans") == 14 and Peers.adjustments("rice") == [1]
   })
 }
