@@ -104,7 +104,6 @@ fn FakeShop.answer_posting(edit self, items: [Item], now: Moment) -> FakeRespons
   @postings.push(items.map(item => "{item.sku} {item.units}").join(", "))
   var results = List<Result>()
   for item in items {
-    expect item.units != 0
     id = item.id
     mishap = @mishaps.get_or_insert(item.sku, []).pop()
     match mishap {

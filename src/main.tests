@@ -148,6 +148,13 @@ test "adjustments go in bulk, and a second run has nothing to post" {
   })
 }
 
+test "a first count that matches the books posts nothing" {
+  with_shop(() => {
+    Peers.stock("beans", 12)
+    expect stocktake("a.csv").exit_code == 0 and Peers.postings.is_empty()
+  })
+}
+
 test "each recount posts the difference from what was applied" {
   with_shop(() => {
     _ = stocktake("a.csv b.csv")
@@ -256,7 +263,7 @@ test "a large discrepancy is posted, and stays on the sheet until two counts agr
     Peers.sell("beans", at("14:30"), 3)
     write_recount("d.csv", "15:00", 117)
     _ = stocktake("a.csv b.csv c.csv d.csv")
-    expect sheet_rows().is_empty() and Peers.adjustments("beans") == [-10, 108]
+    expect sheet_rows().is_empty() and Peers.adjustments("beans") == [-10, 108, 0]
   })
 }
 
@@ -334,10 +341,11 @@ test "whatever fails, each adjustment lands once" {
 test "whatever befell the first count's run, a recount leaves the books right" {
   with_shop(() => {
     _ = simulate(() => stocktake("a.csv b.csv"))
-    write_recount("c.csv", "14:00", 14)
+    beans = each(14, 15)
+    write_recount("c.csv", "14:00", beans)
     expect stocktake("a.csv b.csv c.csv").exit_code == 0
     wait(2m)
-    expect Peers.on_hand("beans") == 14 and Peers.on_hand("rice") == 25
+    expect Peers.on_hand("beans") == beans and Peers.on_hand("rice") == 25
   })
 }
 
@@ -353,5 +361,26 @@ test "several people can post at once, even if just one has the recount" {
     set_peer("shop", :ok)
     expect stocktake("a.csv b.csv c.csv").exit_code == 0
     expect Peers.on_hand("beans") == 14 and Peers.adjustments("rice") == [1]
+  })
+}
+
+test "a first count that lands late doesn't undo a revised count that found the books right" {
+  with_shop(() => {
+    set_peer_behavior("shop", Behavior { path: "/stock/adjustments", response: :late(5m) })
+    expect stocktake("a.csv").exit_code == 3
+
+    set_peer("shop", :ok)
+    write_file(
+      "c.csv",
+      scanner_file(
+        each(
+          ["14:00 recount aisle", "14:00 scan aisle beans 15", "14:00 close aisle"],
+          ["14:00 count tills", "14:00 scan tills beans 3", "14:00 close tills"],
+        )
+      ),
+    )
+    for _ in 0..2 { expect stocktake("a.csv c.csv").exit_code == 0 }
+    wait(10m)
+    expect Peers.on_hand("beans") == 15 and Peers.adjustments("beans") == [0]
   })
 }

@@ -20,7 +20,7 @@ pub data Outcome {
 pub type Progress = unsent | sent | rejected(reason: Text)
 
 pub fn Outcome.is_due(self) -> Bool {
-  @finding is :measured(measure) and measure.due() != 0 and @progress is not :rejected(_)
+  @finding is :measured(measure) and not measure.is_settled() and @progress is not :rejected(_)
 }
 
 fn Outcome.measure(self) -> Measure {

@@ -25,16 +25,26 @@ pub table Doubt          | message: Str {
 }
 
 pub data Measure {
-  discrepancy: Int,    // the count, less what the books held then apart from `applied`
-  applied: Int,        // the sum of this stocktake's adjustments so far
-  adjustments: Int,    // how many of those there are
-  is_confirmed: Bool,  // whether a recount of every zone agrees with the count before it
+  discrepancy: Int,            // the count, less what the books held then apart from `applied`
+  applied: Int,                // the sum of this stocktake's adjustments so far
+  adjustments: Int,            // how many of those there are
+  is_confirmed: Bool,          // whether a recount of every zone agrees with the count before it
+  is_unposted_revision: Bool,  // whether the count is revised, and the shop has yet to hear of it
 }
 
 pub fn Measure.due(self) -> Int { @discrepancy - @applied }
 
+// A revised count is posted even if its difference is 0. That uses up the next adjustment's id, so
+// an adjustment from the earlier count can't land afterward, if its request is still on its way.
+pub fn Measure.is_settled(self) -> Bool { @due() == 0 and not @is_unposted_revision }
+
 pub fn Measure.after_landing(self) -> Measure {
-  Measure { ..self, applied: @discrepancy, adjustments: @adjustments + 1 }
+  Measure {
+    ..self,
+    applied: @discrepancy,
+    adjustments: @adjustments + 1,
+    is_unposted_revision: false,
+  }
 }
 
 // `assess` needs the shop's records from this time on.
@@ -73,6 +83,7 @@ pub fn assess(count: Count, books: Books, policy: Policy) -> Finding {
     applied,
     adjustments: ours.size,
     is_confirmed: count.replaced_total() is some(earlier) and agree(earlier, total, books),
+    is_unposted_revision: count.is_revised and not ours.any(past => past.counted_at == total.until),
   })
 }
 
@@ -152,13 +163,20 @@ pub proof fn later_sale_changes_nothing(
   require after.deliveries == before.deliveries and after.adjustments == before.adjustments
 
   claim assess(count, after, policy) == assess(count, before, policy)
+
+  // The sale comes after both the count and the one that it replaced.
+  prove change_after(count.total().until, after)
+    == change_after(count.total().until, before) - sale.units
+  prove if count.replaced_total() is some(earlier) {
+    change_after(earlier.until, after) == change_after(earlier.until, before) - sale.units
+  }
 }
 
 pub proof fn nothing_is_due_twice(count: Count, policy: Policy, before: Books, after: Books) {
   require assess(count, before, policy) is :measured(first)
     and has_landed(first, count, policy, before, after)
 
-  claim assess(count, after, policy) is :measured(again) and again.due() == 0
+  claim assess(count, after, policy) is :measured(again) and again.due() == 0 and again.is_settled()
 }
 
 // A recount leaves the books where they would be if the first count had never been posted.

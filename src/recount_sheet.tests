@@ -3,7 +3,14 @@ import ./reconcile { Measure }
 
 test "a discrepancy is large from the threshold on, over or short" {
   (discrepancy, is_large) = each((-10, true), (-9, false), (0, false), (9, false), (10, true))
-  measure = Measure { discrepancy, applied: each(0, -10), adjustments: 0, is_confirmed: false }
+  measure = Measure {
+    discrepancy,
+    applied: each(0, -10),
+    adjustments: 0,
+    is_confirmed: false,
+    is_unposted_revision: false,
+  }
+
   expect (reason_to_recount(:measured(measure), 10) is not none) == is_large
 }
 

@@ -16,7 +16,11 @@ pub table Status | label: Str             | exit_code: u8 {
 
 fn status_of(outcome: Outcome) -> Status {
   match outcome.finding {
-    :measured(measure) if measure.due() == 0 => if outcome.posted == 0 { :right } else { :adjusted }
+    :measured(measure) if measure.is_settled() => if outcome.posted == 0 {
+      :right
+    } else {
+      :adjusted
+    }
     :measured(_) => match outcome.progress {
       :unsent => :due
       :sent => :unconfirmed
@@ -66,7 +70,7 @@ fn describe_measure(measure: Measure, outcome: Outcome) -> Text {
   earlier = measure.applied - outcome.posted
   if earlier != 0 { line.add(", already applied {signed(earlier)}") }
   if outcome.posted != 0 { line.add(", posted {signed(outcome.posted)}") }
-  if measure.due() == 0 { return line }
+  if measure.is_settled() { return line }
 
   due = signed(measure.due())
   line + match outcome.progress {

@@ -8,7 +8,13 @@ pub data ZoneCount { zone: Zone, reading: Reading, replaced: Reading? }
   where (replaced?.until else reading.until) <= reading.until
 
 // Only `Tally.count_of` makes one, so a product that has a Count has all its zones in.
-pub type Count { pub readonly sku: Sku, pub readonly zones: List<ZoneCount> } where zones.size > 0
+pub type Count {
+  pub readonly sku: Sku,
+  pub readonly zones: List<ZoneCount>,
+  // A run with fewer files may have had another count: before a recount, or before some of the
+  // product was found outside its planned zones.
+  pub readonly is_revised: Bool,
+} where zones.size > 0
 
 // The units in all the product's zones, and the time from the first of those readings to the last.
 pub fn Count.total(self) -> Reading {
@@ -22,6 +28,8 @@ pub fn Count.total(self) -> Reading {
 
 // The same for the readings that those replaced, or none unless every zone has been recounted.
 pub fn Count.replaced_total(self) -> Reading? {
+  claim if result is some(earlier) { earlier.until <= @total().until }
+
   replaced = @zones.filter_map(zone => zone.replaced)
   if replaced.size == @zones.size { sum_of(replaced) } else { none }
 }
@@ -155,7 +163,8 @@ pub fn Tally.count_of(self, sku: Sku) -> Count? {
     zones.push(zone_count(first, sku, @recounts.get((zone, sku)) else []))
   }
 
-  Count { sku, zones }
+  has_strays = @plan.zones_by_sku.get(sku) is some(planned) and zones.size > planned.size
+  Count { sku, zones, is_revised: has_strays or zones.any(zone => zone.replaced is not none) }
 }
 
 fn zone_count(first: Visit, sku: Sku, recounts: [Reading]) -> ZoneCount {
