@@ -384,3 +384,99 @@ test "a first count that lands late doesn't undo a revised count that found the 
     expect Peers.on_hand("beans") == 15 and Peers.adjustments("beans") == [0]
   })
 }
+
+// ## A model of the real shelves
+// The model knows which shelf each sale came from, and by how much each counter miscounted. It does
+// none of the program's arithmetic: the books just have to end up matching the shelves.
+
+table Shelf   | zone: Str | sku: Str {
+  aisle_beans | "aisle"   | "beans"
+  aisle_rice  | "aisle"   | "rice"
+  back_rice   | "back"    | "rice"
+}
+
+type Miscount = Int where -2 <= it <= 2
+type Step = sell(Shelf) | deliver(Shelf) | count(Shelf, Miscount) | upload
+type Day = List<Step> where it.size <= 40
+
+data Look { minute: Int, miscount: Int }
+
+data Floor {
+  units: List<Int> = [50, 50, 50],
+  looks: Map<Shelf, Look> = Map(),  // the latest count of each shelf
+  trades: List<(Text, Int)> = [],   // the sku and the minute of each sale and delivery
+  files: Text = "empty.csv",
+}
+
+fn Floor.trade(edit self, shelf: Shelf, minute: Int, units: Int) {
+  @units[Int(shelf)] += units
+  @trades.push((shelf.sku, minute))
+}
+
+// The first visit to a zone counts all its shelves, and a later one recounts just this shelf.
+fn Floor.count(edit self, shelf: Shelf, minute: Int, miscount: Int) {
+  is_recount = @looks.has(shelf)
+  clock = "09:{minute.zero_pad(2)}"
+  var rows: List<Text> = ["{clock} {if is_recount { "recount" } else { "count" }} {shelf.zone}"]
+  for seen in Shelf.all {
+    if seen != shelf and (is_recount or seen.zone != shelf.zone) { continue }
+    rows.push("{clock} scan {seen.zone} {seen.sku} {@units[Int(seen)] + miscount}")
+    @looks[seen] = Look { minute, miscount }
+  }
+
+  rows.push("{clock} close {shelf.zone}")
+  write_file("{minute}.csv", scanner_file(rows.map(row => row[..])))
+  @files = "{minute}.csv {@files}"
+}
+
+fn Floor.check_upload(self) {
+  before = Map.of(["beans", "rice"], sku => ("{sku}", Peers.on_hand(sku)))
+  expect stocktake("{@files} --large 1000").exit_code == 0
+
+  var held = List<Text>()
+  for sku, on_hand in before {
+    shelves = Shelf.all.filter(shelf => shelf.sku == sku)
+    looks = shelves.filter_map(shelf => @looks.get(shelf).map(look => copy look))
+    has_traded_between = @trades.any(
+      ((traded, minute)) => traded == sku
+        and looks.any(look => look.minute < minute)
+        and looks.any(look => look.minute > minute)
+    )
+    if looks.size < shelves.size {
+      expect Peers.on_hand(sku) == on_hand
+    } else if has_traded_between {
+      expect Peers.on_hand(sku) == on_hand
+      held.append(shelves.map(shelf => "{shelf.zone},{sku}"))
+    } else {
+      on_shelves = shelves.sum(shelf => @units[Int(shelf)])
+      expect Peers.on_hand(sku) == on_shelves + looks.sum(look => look.miscount)
+    }
+  }
+
+  expect sheet_rows().map(row => "{row.cut_last(',').0}") == held
+}
+
+test "over any day's trading and counting, the books come to match the shelves" (day: Day) {
+  with_shop(() => {
+    write_file("empty.csv", scanner_file([]))
+    Peers.stock("beans", 57)
+    Peers.stock("rice", 96)
+    var floor = Floor {}
+    for minute, step in day {
+      match step {
+        :sell(shelf) => {
+          floor.trade(shelf, minute, -1)
+          Peers.sell(shelf.sku, at("09:00") + 1m * minute, 1)
+        }
+        :deliver(shelf) => {
+          floor.trade(shelf, minute, 6)
+          Peers.deliver(shelf.sku, at("09:00") + 1m * minute, 6)
+        }
+        :count(shelf, miscount) => floor.count(shelf, minute, miscount)
+        :upload => floor.check_upload()
+      }
+    }
+
+    floor.check_upload()
+  })
+}
