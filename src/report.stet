@@ -48,10 +48,13 @@ pub fn text(outcomes: [Outcome], missing_zones: [Zone], uncounted: Int) -> Text 
   var totals = List<Text>()
   for status in Status.all {
     products = outcomes.count(outcome => status_of(outcome) == status)
-    if products > 0 { totals.push(", {products} {status.label}") }
+    if products > 0 { totals.push(", {products.with_commas()} {status.label}") }
   }
 
-  if uncounted > 0 { totals.push(", {uncounted} waiting for a zone") }
+  if uncounted > 0 {
+    totals.push(", {uncounted.with_commas()} waiting for a zone")
+  }
+
   report + "{(outcomes.size + uncounted).with_noun("product", "products")}{totals.join("")}\n"
 }
 
