@@ -83,15 +83,17 @@ fn run(options: Options) -> u8 {
     }
   }
 
+  // The sheet comes first, so that it's written even if nobody reads the whole report.
+  var exit_code = report.exit_code(outcomes)
+  io.save(options.sheet.path(), recount_sheet.text(outcomes, options.large)) catch e {
+    exit_code = io.report(3, "stocktake: can't write the recount sheet: {e}")
+  }
+
   io.write_stdout(report.text(outcomes, combined.missing_zones, skus.size - counts.size)) catch e {
     return io.report(3, "stocktake: the report was lost: {e}")
   }
 
-  io.save(options.sheet.path(), recount_sheet.text(outcomes, options.large)) catch e {
-    return io.report(3, "stocktake: can't write the recount sheet: {e}")
-  }
-
-  report.exit_code(outcomes)
+  exit_code
 }
 
 fn main() -> u8 {
