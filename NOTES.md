@@ -13,6 +13,8 @@ SPEC.md is a short brief, so these were decided without the owner.
    them. A real shop may need an adapter. It has to apply each adjustment id at most once.
 5. **Are there goods sold by weight?** "Whole-unit" is taken to mean that every quantity is a whole
    number. A fraction is refused, and never rounded.
+6. **Do the scanners' and the tills' clocks agree?** They're taken to, and goods are taken to leave
+   the shelf when they're paid for, unless `--margin` gives some slack.
 
 ## Rules that must always hold
 1. A sale made after the count is never erased or subtracted twice.
@@ -23,3 +25,28 @@ SPEC.md is a short brief, so these were decided without the owner.
 5. A recount replaces the count before it, and a file that's uploaded twice counts once.
 6. Large discrepancies, and products that sold between the counts of two zones, go on the recount
    sheet.
+
+## Other rules
+- A product's count runs from its first scan to its last, in any zone, with both ends included. Where
+  it wasn't scanned, it covers that zone's whole visit. A sale or a delivery in that time holds the
+  product for a recount, even if it has just one zone.
+- So does anyone else's adjustment since the count began, which may have corrected the same loss.
+- A product that's held keeps any adjustment that it already had.
+- A large discrepancy stays on the sheet until every zone has been recounted and the last two counts
+  agree exactly, allowing for what was sold and delivered between them.
+- The sheet lists all of a product's zones and no quantities. Each run that reads the books replaces it.
+- Stock that's found outside a product's planned zones is added to its count. A product that isn't in
+  the plan waits for every zone. One that's neither planned nor scanned is left alone.
+- A recount doesn't bring a zone in. Of several recounts, the latest wins.
+- A visit that's still open where its file ends is left out, with a warning.
+- The whole run is refused for a bad row, a zone that isn't in the plan, two different first counts of
+  a zone, a recount that began before its zone's first count closed, or two different recounts at one
+  instant.
+- A recount, or a find outside the planned zones, is posted once even if its difference is 0, so that
+  an earlier request that's still on its way can't undo it. A first count that matches posts nothing.
+- A product that the shop has adjusted from a later count than the files have is left alone.
+- A batch is tried five times, and the books are read again before each resend. A rejected adjustment
+  isn't resent until the next run. If a whole request is refused or keeps failing, posting stops.
+- Names are compared exactly, after spaces around them are dropped.
+- A scan's quantity is 0 to 4,294,967,295, and the shop's numbers are within a trillion of 0. A reply
+  may be up to 256 MiB, and a smaller `--batch` gives smaller replies.

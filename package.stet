@@ -6,3 +6,4 @@ limits src/main.stet
   may connect to $SHOP_URL with SHOP_TOKEN
   may read args
   may edit $--sheet
+  only src/shop may use network
