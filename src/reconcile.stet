@@ -70,6 +70,24 @@ pub fn assess(count: Count, books: Books, policy: Policy) -> Finding {
       and books.deliveries.all(load => is_clear_of(count, load))
   }
 
+  // A product is measured, held or kept waiting exactly when the rules say so, margin included.
+  claim (result is :outdated) == has_later_count(count, books, policy)
+  claim (result is :too_early)
+    == (not has_later_count(count, books, policy)
+      and not is_over(count, policy, books.complete_until))
+  claim (result is :unsure(_))
+    == (is_comparable(count, books, policy) and not is_undisturbed(count, books, policy))
+  claim (result is :measured(_))
+    == (is_comparable(count, books, policy) and is_undisturbed(count, books, policy))
+  claim (result is :unsure(:sold_during_count))
+    == (is_comparable(count, books, policy) and any_near(books.sales, count, policy))
+
+  // What was already applied is this stocktake's adjustments, and nobody else's.
+  claim if result is :measured(measure) {
+    spec own = books.adjustments.filter(past => past.stocktake == policy.stocktake)
+    measure.applied == own.sum(past => past.units) and measure.adjustments == own.size
+  }
+
   total = count.total()
   ours = books.adjustments.filter(past => past.stocktake == policy.stocktake)
   if ours.any(past => past.counted_at is some(at) and at > total.until) { return :outdated }
@@ -128,6 +146,42 @@ fn units_after(time: Moment, movements: [Movement]) -> Int {
 spec fn is_clear_of(count: Count, movement: Movement) -> Bool {
   count.zones.all(zone => movement.at < zone.reading.from)
     or count.zones.all(zone => movement.at > zone.reading.until)
+}
+
+// Whether this time is no earlier than the product's first reading, less the margin.
+spec fn has_begun(count: Count, policy: Policy, time: Moment) -> Bool {
+  any zone in count.zones { zone.reading.from - policy.margin <= time }
+}
+
+// Whether this time is later than the product's last reading, plus the margin.
+spec fn is_over(count: Count, policy: Policy, time: Moment) -> Bool {
+  every zone in count.zones { zone.reading.until + policy.margin < time }
+}
+
+spec fn any_near(movements: [Movement], count: Count, policy: Policy) -> Bool {
+  any movement in movements {
+    has_begun(count, policy, movement.at) and not is_over(count, policy, movement.at)
+  }
+}
+
+spec fn has_later_count(count: Count, books: Books, policy: Policy) -> Bool {
+  any past in books.adjustments {
+    past.stocktake == policy.stocktake
+      and past.counted_at is some(at)
+      and every zone in count.zones { zone.reading.until < at }
+  }
+}
+
+spec fn is_comparable(count: Count, books: Books, policy: Policy) -> Bool {
+  not has_later_count(count, books, policy) and is_over(count, policy, books.complete_until)
+}
+
+spec fn is_undisturbed(count: Count, books: Books, policy: Policy) -> Bool {
+  not any_near(books.sales, count, policy)
+    and not any_near(books.deliveries, count, policy)
+    and every past in books.adjustments {
+      past.stocktake == policy.stocktake or not has_begun(count, policy, past.at)
+    }
 }
 
 // `after` is `before` with one more adjustment: what this measure said was due.

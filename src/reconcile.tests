@@ -3,6 +3,8 @@ import ./helpers { at, tally_of }
 
 const policy = Policy { stocktake: "spring", margin: 0s }
 
+fn with_margin(margin: Duration) -> Policy { Policy { ..policy, margin } }
+
 // The crew finds 25 of rice: 5 at 09:02 and 20 at 11:01.
 const first_counts: List<Text> = [
   "09:00 count aisle",
@@ -72,13 +74,25 @@ test "a sale and a delivery that cancel out still leave it in doubt" {
 
 test "a margin widens the time of doubt on both sides" {
   books = opening(28).sell(each("09:00", "11:03"), 1)
-  expect assess(rice(), books, Policy { ..policy, margin: 1m }) is :measured(_)
-  expect assess(rice(), books, Policy { ..policy, margin: 2m }) == :unsure(:sold_during_count)
+  expect assess(rice(), books, with_margin(1m)) is :measured(_)
+  expect assess(rice(), books, with_margin(2m)) == :unsure(:sold_during_count)
+}
+
+test "the margin holds for deliveries too" {
+  books = opening(28).deliver(each("09:00", "11:03"), 6)
+  expect assess(rice(), books, with_margin(1m)) is :measured(_)
+  expect assess(rice(), books, with_margin(2m)) == :unsure(:delivered_during_count)
 }
 
 test "a count waits until the shop's records have passed it" {
   expect assess(rice(), Books { ..opening(28), complete_until: at("11:01") }, policy) == :too_early
   expect measure(rice(), Books { ..opening(28), complete_until: at("11:02") }).due() == -3
+}
+
+test "it waits for them to pass the margin too, since a sale there would hold it" {
+  books = Books { ..opening(28), complete_until: at("11:03") }
+  expect assess(rice(), books, with_margin(1m)) is :measured(_)
+  expect assess(rice(), books, with_margin(2m)) == :too_early
 }
 
 test "a recount is due the difference from what was applied" {
@@ -99,6 +113,22 @@ test "someone else's adjustment since the count leaves it in doubt until it's re
   books = opening(28).adjust("12:00", -3, stocktake, "11:30")
   expect assess(rice(), books, policy) == :unsure(:adjusted_by_others)
   expect measure(rice(recounts(5, 19)), books).due() == -1
+}
+
+test "someone else's adjustment holds a product from its first scan on, less the margin" {
+  (clock, margin, is_held) = each(
+    ("09:01", 0s, false),
+    ("09:02", 0s, true),
+    ("10:00", 0s, true),
+    ("09:00", 1m, false),
+    ("09:00", 2m, true),
+  )
+  finding = assess(rice(), opening(28).adjust(clock, -3, "autumn", "08:00"), with_margin(margin))
+  if is_held {
+    expect finding == :unsure(:adjusted_by_others)
+  } else {
+    expect finding is :measured(found) and found.applied == 0 and found.due() == 0
+  }
 }
 
 test "a recount confirms the count before it if sales and deliveries explain the difference" {
