@@ -298,6 +298,19 @@ test "the shop is asked for the sales inside the margin" {
   })
 }
 
+test "the shop is asked for the sales and deliveries between a count and its recount" {
+  with_shop(() => {
+    // Of the 12 that were counted, 9 are left. To find 12 again doesn't confirm that count.
+    (beans, is_confirmed) = each((9, true), (12, false))
+    Peers.stock("beans", 40)
+    Peers.sell("beans", at("10:00"), 5)
+    Peers.deliver("beans", at("11:00"), 2)
+    write_recount("c.csv", "14:00", beans)
+    expect stocktake("a.csv c.csv").exit_code == 0 and Peers.on_hand("beans") == beans
+    expect sheet_rows().join(";") == if is_confirmed { "" } else { "aisle,beans,large discrepancy" }
+  })
+}
+
 test "the sheet never overwrites an input" {
   with_shop(() => {
     run = run_command("--name spring --plan plan.csv --sheet {each("./a.csv", "plan.csv")} a.csv")

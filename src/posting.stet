@@ -46,6 +46,26 @@ pub fn survey(shop: Shop, counts: [Count], policy: Policy, batch_size: BatchSize
 }
 
 fn read_findings(shop: Shop, counts: [Count], policy: Policy) -> List<Finding> {
+  // The shop is asked for enough of each product's history: see `reconcile.history_is_enough`.
+  claim before Shop.read_books(_, stocktake, since, skus) {
+    stocktake == policy.stocktake and every count in counts {
+      skus.has(count.sku) and since <= reconcile.history_needed(count, policy)
+    }
+  }
+
+  // Each count is compared with its own product's books.
+  claim if succeeds { result.size == counts.size }
+  claim if succeeds and counts.size > 0 {
+    any Shop.read_books(_, _, _, _) returned reply {
+      every index, count in counts {
+        match reply.get(count.sku) {
+          some(books) => result[index] == reconcile.assess(count, books, policy)
+          none => result[index] is :not_in_books
+        }
+      }
+    }
+  }
+
   since = counts.map(count => reconcile.history_needed(count, policy)).min() else return []
   books_by_sku = shop.read_books(policy.stocktake, since, counts.map(count => count.sku))
   counts.map(count => match books_by_sku.get(count.sku) {

@@ -203,6 +203,66 @@ spec fn has_landed(
     and after.deliveries == before.deliveries
 }
 
+// `reply` is what README.md's API promises for a query from `since`, if `whole` is all that the
+// shop has ever recorded. It may have any of the older entries, or none.
+spec fn is_reply_since(since: Moment, policy: Policy, whole: Books, reply: Books) -> Bool {
+  reply.on_hand == whole.on_hand
+    and reply.complete_until == whole.complete_until
+    and movements_since(since, reply.sales) == movements_since(since, whole.sales)
+    and movements_since(since, reply.deliveries) == movements_since(since, whole.deliveries)
+    and reply.adjustments.filter(past => past.at >= since or past.stocktake == policy.stocktake)
+      == whole.adjustments.filter(past => past.at >= since or past.stocktake == policy.stocktake)
+}
+
+spec fn movements_since(since: Moment, movements: [Movement]) -> [Movement] {
+  movements.filter(movement => movement.at >= since)
+}
+
+// The history that's asked for gives the same finding as the shop's whole history. So the other
+// claims here are about the shop's real books, and not just the part that it sent.
+pub proof fn history_is_enough(
+  count: Count,
+  policy: Policy,
+  since: Moment,
+  whole: Books,
+  reply: Books,
+) {
+  require since <= history_needed(count, policy) and is_reply_since(since, policy, whole, reply)
+
+  claim assess(count, reply, policy) == assess(count, whole, policy)
+
+  spec total = count.total()
+  prove since <= total.from - policy.margin and total.from <= total.until
+  prove if count.replaced_total() is some(earlier) { since <= earlier.until }
+  older_movements_are_ignored(since, reply.sales, whole.sales, total.until)
+  older_movements_are_ignored(since, reply.deliveries, whole.deliveries, total.until)
+  if count.replaced_total() is some(earlier) {
+    older_movements_are_ignored(since, reply.sales, whole.sales, earlier.until)
+    older_movements_are_ignored(since, reply.deliveries, whole.deliveries, earlier.until)
+  }
+
+  own_adjustments_are_kept(since, policy, reply.adjustments)
+  own_adjustments_are_kept(since, policy, whole.adjustments)
+  prove any_during(reply.sales, total, policy.margin)
+    == any_during(whole.sales, total, policy.margin)
+  prove any_during(reply.deliveries, total, policy.margin)
+    == any_during(whole.deliveries, total, policy.margin)
+  prove doubt_about(total, reply, policy) == doubt_about(total, whole, policy)
+}
+
+proof fn older_movements_are_ignored(since: Moment, a: [Movement], b: [Movement], time: Moment) {
+  require since <= time and movements_since(since, a) == movements_since(since, b)
+
+  claim a.filter(movement => movement.at > time) == b.filter(movement => movement.at > time)
+}
+
+proof fn own_adjustments_are_kept(since: Moment, policy: Policy, all: [PastAdjustment]) {
+  claim all
+      .filter(past => past.at >= since or past.stocktake == policy.stocktake)
+      .filter(past => past.stocktake == policy.stocktake)
+    == all.filter(past => past.stocktake == policy.stocktake)
+}
+
 // It makes no difference how much is sold between counting and uploading.
 pub proof fn later_sale_changes_nothing(
   count: Count,

@@ -4,7 +4,7 @@ import csv
 import ./names { Sku, Zone }
 
 // How many units of one product were found in one zone, and the time over which they were counted.
-pub data Reading { units: Int, from: Moment, until: Moment }
+pub data Reading { units: Int, from: Moment, until: Moment } where from <= until
 
 pub data Visit {
   zone: Zone,
