@@ -179,6 +179,22 @@ test "a run that lacks a recount's file doesn't undo it" {
   })
 }
 
+test "a shop's second stocktake adjusts the products that its first one did" {
+  with_shop(() => {
+    expect stocktake("a.csv").exit_code == 0
+    Peers.set_complete_until("beans", at("23:00") + 48h)
+    write_file(
+      "autumn.csv",
+      scanner_file(["09:00 count aisle", "09:01 scan aisle beans 10", "09:05 close aisle"])
+        .replace("2027-02-28", "2027-03-02"),
+    )
+    wait(48h)
+    run = run_command("--name autumn --plan plan.csv --sheet sheet.csv autumn.csv")
+    expect run.exit_code == 0 and run.stdout.starts_with("beans: discrepancy -2, posted -2\n")
+    expect Peers.postings == ["beans -3", "beans -2"] and Peers.on_hand("beans") == 10
+  })
+}
+
 test "only the adjustments that didn't land are sent again" {
   with_shop(() => {
     (mishap, resent) = each((Mishap.busy, true), (Mishap.crash, true), (Mishap.no_receipt, false))

@@ -1,5 +1,6 @@
 // The shop's HTTP API, which README.md describes.
 import json { Json }
+import url
 import web
 import ./books { Books }
 import ./names { Name, Sku }
@@ -43,20 +44,46 @@ pub type Adjustment {
 
 Adjustment is Json
 
-// The id numbers the product's adjustments within the stocktake, and the shop applies each id once.
-// So of all the adjustments that were worked out from the same `applied`, whether by a resend, by a
-// later run or by another computer, only one can land. That's why the units aren't part of the id.
 pub fn Adjustment.new(stocktake: Name, count: Count, measure: Measure) -> Adjustment {
   claim result.sku == count.sku and result.units == measure.discrepancy - measure.applied
   claim result.stocktake == stocktake and result.counted_at == count.total().until
+  claim result.id == adjustment_id(stocktake, count.sku, measure.adjustments + 1)
 
   Adjustment {
-    id: "{stocktake.percent_encode()}/{count.sku.percent_encode()}/{measure.adjustments + 1}",
+    id: adjustment_id(stocktake, count.sku, measure.adjustments + 1),
     sku: count.sku,
     units: measure.due(),
     stocktake,
     counted_at: count.total().until,
   }
+}
+
+// The id numbers the product's adjustments within the stocktake, and the shop applies each id once.
+// So of all the adjustments that were worked out from the same `applied`, whether by a resend, by a
+// later run or by another computer, only one can land. That's why the units aren't part of the id.
+fn adjustment_id(stocktake: Name, sku: Sku, number: Int) -> Text {
+  "{stocktake.percent_encode()}/{sku.percent_encode()}/{number}"
+}
+
+// The shop never takes an adjustment for a duplicate of another stocktake's, another product's or
+// the one before it, whatever is in their names.
+pub proof fn ids_never_clash(a: (Name, Sku, Int), b: (Name, Sku, Int)) {
+  claim (adjustment_id(a.0, a.1, a.2) == adjustment_id(b.0, b.1, b.2)) == (a == b)
+
+  parts_of_id(a.0, a.1, a.2)
+  parts_of_id(b.0, b.1, b.2)
+  distinct_ints_print_differently(a.2, b.2)
+}
+
+proof fn parts_of_id(stocktake: Name, sku: Sku, number: Int) {
+  claim adjustment_id(stocktake, sku, number).cut('/') is (first, some(rest))
+    and rest.cut('/') is (second, some(third))
+    and first.percent_decoded(false) == some(stocktake.bytes)
+    and second.percent_decoded(false) == some(sku.bytes)
+    and third == signed_decimal(number)
+
+  url.decode_inverts_encode(stocktake, false)
+  url.decode_inverts_encode(sku, false)
 }
 
 pub type Verdict =
