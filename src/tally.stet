@@ -1,7 +1,7 @@
 // Combines the crew's visits into one count for each product.
 import ./names { Sku, Zone }
 import ./scanner { Reading, Visit }
-import ./zone_plan { ZonePlan }
+import ./zone_plan { ZonePlan, lists_each_once }
 
 // The latest reading of a product in one zone, and the reading that it replaced, if it's a recount.
 pub data ZoneCount { zone: Zone, reading: Reading, replaced: Reading? }
@@ -46,24 +46,19 @@ fn sum_of(readings: [Reading]) -> Reading {
 
 pub type Tally {
   plan: ZonePlan,
+  visits: ProofOnly<List<Visit>>,  // The claims judge a count by what the scanners recorded.
   first_counts: Map<Zone, Visit>,
   recounts: Map<(Zone, Sku), List<Reading>>,  // Each list is oldest first.
   // Where each product is planned to be, and anywhere else that it was found.
   zones_by_sku: Map<Sku, List<Zone>>,
   pub readonly missing_zones: List<Zone>,
 }
+  claim lists_each_once(@zones_by_sku) and has_only_places(@zones_by_sku, @plan, @visits)
   claim has_every_placing(@zones_by_sku, @plan)
+  claim every visit in @visits { has_scans(@zones_by_sku, visit) }
+  claim lists_first_counts(@first_counts, @visits)
   claim every zone in @plan.zones { @first_counts.has(zone) or @missing_zones.has(zone) }
-
-spec fn has_every_placing(zones_by_sku: Map<Sku, List<Zone>>, plan: ZonePlan) -> Bool {
-  every sku, planned in plan.zones_by_sku {
-    zones_by_sku.get(sku) is some(zones) and every zone in planned { zones.has(zone) }
-  }
-}
-
-spec fn is_in(zone: Zone, visits: [Visit]) -> Bool {
-  any visit in visits { visit.zone == zone and not visit.is_recount }
-}
+  claim every zone in @missing_zones { @plan.zones.has(zone) and not @first_counts.has(zone) }
 
 pub type Conflict =
   | unplanned_zone(Zone)
@@ -85,25 +80,46 @@ pub Conflict is Shown {
 // The visits may be in any order, and one that's there twice counts once.
 pub fn combine(plan: ZonePlan, visits: [Visit]) -> Tally {
   claim if succeeds {
-    identical(result.plan, plan) and every zone, _ in result.first_counts { is_in(zone, visits) }
+    identical(result.plan, plan) and identical(result.visits, visits)
   }
 
-  var zones_by_sku = copy plan.zones_by_sku
-  for visit in visits {
-    if not plan.zones.has(visit.zone) { fail Conflict.unplanned_zone(visit.zone) }
-    for sku, _ in visit.readings { zones_by_sku.get_or_insert(sku, []).push_unique(visit.zone) }
-  }
-
+  zones_by_sku = places_in(plan, visits)
   first_counts = first_counts_in(visits)
   recounts = recounts_in(visits, first_counts)
   missing_zones = plan.zones.keys().filter(zone => not first_counts.has(zone))
-  Tally { plan, first_counts, recounts, zones_by_sku, missing_zones }
+  Tally { plan, visits: proof_only(visits), first_counts, recounts, zones_by_sku, missing_zones }
+}
+
+fn places_in(plan: ZonePlan, visits: [Visit]) -> Map<Sku, List<Zone>> {
+  claim if succeeds { lists_each_once(result) }
+  claim if succeeds { has_only_places(result, plan, visits) }
+  claim if succeeds { has_every_placing(result, plan) }
+  claim if succeeds {
+    every visit in visits { has_scans(result, visit) }
+  }
+
+  var zones_by_sku = copy plan.zones_by_sku
+  for index, visit in visits {
+    invariant has_every_placing(zones_by_sku, plan)
+    invariant every done in visits[..index] { has_scans(zones_by_sku, done) }
+
+    if not plan.zones.has(visit.zone) { fail Conflict.unplanned_zone(visit.zone) }
+    for sku, _ in visit.readings {
+      invariant has_every_placing(zones_by_sku, plan)
+      invariant every done in visits[..index] { has_scans(zones_by_sku, done) }
+      invariant every scanned, _ in visit.readings {
+        _rest.has(scanned) or (zones_by_sku.get(scanned) is some(zones) and zones.has(visit.zone))
+      }
+
+      zones_by_sku.get_or_insert(sku, []).push_unique(visit.zone)
+    }
+  }
+
+  zones_by_sku
 }
 
 fn first_counts_in(visits: [Visit]) -> Map<Zone, Visit> {
-  claim if succeeds {
-    every zone, _ in result { is_in(zone, visits) }
-  }
+  claim if succeeds { lists_first_counts(result, visits) }
 
   var first_counts = Map<Zone, Visit>()
   for visit in visits {
@@ -147,10 +163,12 @@ pub fn Tally.skus(self) -> List<Sku> { @zones_by_sku.keys().sorted() }
 
 // Returns none until all the product's zones are in.
 pub fn Tally.count_of(self, sku: Sku) -> Count? {
+  claim (result is not none) == is_ready(sku, @plan, @visits)
+
+  // The count has each of the product's zones once, and no others.
   claim if result is some(count) {
-    count.sku == sku and match @plan.zones_by_sku.get(sku) {
-      some(planned) => every zone in planned { @first_counts.has(zone) }
-      none => every zone in @plan.zones { @first_counts.has(zone) }
+    count.sku == sku and count.zones.all_distinct(counted => counted.zone) and every zone: Zone {
+      count.zones.any(counted => counted.zone == zone) == is_place(zone, sku, @plan, @visits)
     }
   }
 
@@ -158,7 +176,13 @@ pub fn Tally.count_of(self, sku: Sku) -> Count? {
   if not @plan.zones_by_sku.has(sku) and not @missing_zones.is_empty() { return none }
 
   var zones = List<ZoneCount>()
-  for zone in try @zones_by_sku.get(sku) {
+  places = try @zones_by_sku.get(sku)
+  for index, zone in places {
+    invariant zones.size == index
+    invariant every at in 0..index {
+      zones[at].zone == places[at] and @first_counts.has(places[at])
+    }
+
     first = try @first_counts.get(zone)
     zones.push(zone_count(first, sku, @recounts.get((zone, sku)) else []))
   }
@@ -177,4 +201,58 @@ fn zone_count(first: Visit, sku: Sku, recounts: [Reading]) -> ZoneCount {
     [only] => ZoneCount { zone, reading: only, replaced: first_reading }
     [.., before, latest] => ZoneCount { zone, reading: latest, replaced: before }
   }
+}
+
+// ## The rules
+
+spec fn is_in(zone: Zone, visits: [Visit]) -> Bool {
+  any visit in visits { visit.zone == zone and not visit.is_recount }
+}
+
+// Whether the product is planned to be in this zone, or was scanned there.
+spec fn is_place(zone: Zone, sku: Sku, plan: ZonePlan, visits: [Visit]) -> Bool {
+  (plan.zones_by_sku.get(sku) is some(planned) and planned.has(zone))
+    or any visit in visits { visit.zone == zone and visit.readings.has(sku) }
+}
+
+// Whether all the product's zones are in. One that the plan doesn't place needs every zone.
+spec fn is_ready(sku: Sku, plan: ZonePlan, visits: [Visit]) -> Bool {
+  (every visit in visits {
+    if visit.readings.has(sku) { is_in(visit.zone, visits) }
+  })
+    and match plan.zones_by_sku.get(sku) {
+      some(planned) => every zone in planned { is_in(zone, visits) }
+      none => (any visit in visits { visit.readings.has(sku) })
+        and every zone in plan.zones { is_in(zone, visits) }
+    }
+}
+
+// ## What a Tally's fields hold
+
+spec fn has_only_places(
+  zones_by_sku: Map<Sku, List<Zone>>,
+  plan: ZonePlan,
+  visits: [Visit],
+) -> Bool {
+  every sku, zones in zones_by_sku {
+    every zone in zones { is_place(zone, sku, plan, visits) }
+  }
+}
+
+spec fn has_every_placing(zones_by_sku: Map<Sku, List<Zone>>, plan: ZonePlan) -> Bool {
+  every sku, planned in plan.zones_by_sku {
+    zones_by_sku.get(sku) is some(zones) and every zone in planned { zones.has(zone) }
+  }
+}
+
+spec fn has_scans(zones_by_sku: Map<Sku, List<Zone>>, visit: Visit) -> Bool {
+  every sku, _ in visit.readings {
+    zones_by_sku.get(sku) is some(zones) and zones.has(visit.zone)
+  }
+}
+
+spec fn lists_first_counts(first_counts: Map<Zone, Visit>, visits: [Visit]) -> Bool {
+  (every zone, first in first_counts {
+    first.zone == zone and not first.is_recount and any visit in visits { identical(visit, first) }
+  }) and every visit in visits { visit.is_recount or first_counts.has(visit.zone) }
 }
