@@ -48,7 +48,7 @@ pub type Tally {
   plan: ZonePlan,
   visits: ProofOnly<List<Visit>>,  // The claims judge a count by what the scanners recorded.
   first_counts: Map<Zone, Visit>,
-  recounts: Map<(Zone, Sku), List<Reading>>,  // Each list is oldest first.
+  recounts: Map<(Zone, Sku), List<Reading>>,
   // Where each product is planned to be, and anywhere else that it was found.
   zones_by_sku: Map<Sku, List<Zone>>,
   pub readonly missing_zones: List<Zone>,
@@ -57,6 +57,8 @@ pub type Tally {
   claim has_every_placing(@zones_by_sku, @plan)
   claim every visit in @visits { has_scans(@zones_by_sku, visit) }
   claim lists_first_counts(@first_counts, @visits)
+  claim has_only_recounts(@recounts, @visits) and is_oldest_first(@recounts)
+  claim every visit in @visits { has_recounts(@recounts, visit) }
   claim every zone in @plan.zones { @first_counts.has(zone) or @missing_zones.has(zone) }
   claim every zone in @missing_zones { @plan.zones.has(zone) and not @first_counts.has(zone) }
 
@@ -135,8 +137,16 @@ fn first_counts_in(visits: [Visit]) -> Map<Zone, Visit> {
 }
 
 fn recounts_in(visits: [Visit], first_counts: Map<Zone, Visit>) -> Map<(Zone, Sku), List<Reading>> {
+  claim if succeeds { has_only_recounts(result, visits) }
+  claim if succeeds { is_oldest_first(result) }
+  claim if succeeds {
+    every visit in visits { has_recounts(result, visit) }
+  }
+
   var recounts = Map<(Zone, Sku), List<Reading>>()
-  for visit in visits {
+  for index, visit in visits {
+    invariant every done in visits[..index] { has_recounts(recounts, done) }
+
     if not visit.is_recount { continue }
 
     // This is a wrong clock, or a file from an earlier stocktake.
@@ -145,21 +155,45 @@ fn recounts_in(visits: [Visit], first_counts: Map<Zone, Visit>) -> Map<(Zone, Sk
     }
 
     for sku, reading in visit.readings {
+      invariant every done in visits[..index] { has_recounts(recounts, done) }
+      invariant every scanned, found in visit.readings {
+        _rest.has(scanned) or (recounts.get((visit.zone, scanned)) is some(all) and all.has(found))
+      }
+
       edit readings = recounts.get_or_insert((visit.zone, sku), [])
       if readings.any(other => other.until == reading.until and other != reading) {
         fail Conflict.tied_recounts(visit.zone, sku, reading.until)
       }
 
-      readings.push_unique(reading)
-      readings.sort_by(each => each.until)
+      add_in_order(edit readings, reading)
     }
   }
 
   recounts
 }
 
+fn add_in_order(edit readings: List<Reading>, reading: Reading) {
+  proved require is_in_order(readings)
+  proved require every other in readings { other.until != reading.until or other == reading }
+
+  claim is_in_order(readings)
+  claim readings.has(reading) and every other in old readings { readings.has(other) }
+  claim every other in readings { other == reading or (old readings).has(other) }
+
+  readings.push_unique(reading)
+  readings.sort_by(each => each.until)
+}
+
 // Every product that's in the plan or was scanned, in order.
-pub fn Tally.skus(self) -> List<Sku> { @zones_by_sku.keys().sorted() }
+pub fn Tally.skus(self) -> List<Sku> {
+  claim result.all_distinct(sku => sku)
+  claim every sku, _ in @plan.zones_by_sku { result.has(sku) }
+  claim every visit in @visits {
+    every sku, _ in visit.readings { result.has(sku) }
+  }
+
+  @zones_by_sku.keys().sorted()
+}
 
 // Returns none until all the product's zones are in.
 pub fn Tally.count_of(self, sku: Sku) -> Count? {
@@ -172,6 +206,11 @@ pub fn Tally.count_of(self, sku: Sku) -> Count? {
     }
   }
 
+  // Each zone has its latest reading, and the one before that.
+  claim if result is some(count) {
+    every counted in count.zones { is_latest(counted, sku, @visits) }
+  }
+
   // A product that the plan doesn't place might turn up in any zone.
   if not @plan.zones_by_sku.has(sku) and not @missing_zones.is_empty() { return none }
 
@@ -179,23 +218,36 @@ pub fn Tally.count_of(self, sku: Sku) -> Count? {
   places = try @zones_by_sku.get(sku)
   for index, zone in places {
     invariant zones.size == index
+    invariant every counted in zones { is_latest(counted, sku, @visits) }
     invariant every at in 0..index {
       zones[at].zone == places[at] and @first_counts.has(places[at])
     }
 
     first = try @first_counts.get(zone)
-    zones.push(zone_count(first, sku, @recounts.get((zone, sku)) else []))
+    zones.push(@zone_count(first, sku))
   }
 
   has_strays = @plan.zones_by_sku.get(sku) is some(planned) and zones.size > planned.size
   Count { sku, zones, is_revised: has_strays or zones.any(zone => zone.replaced is not none) }
 }
 
-fn zone_count(first: Visit, sku: Sku, recounts: [Reading]) -> ZoneCount {
+fn Tally.zone_count(self, first: Visit, sku: Sku) -> ZoneCount {
+  proved require not first.is_recount and any visit in @visits { identical(visit, first) }
+
+  claim result.zone == first.zone and is_latest(result, sku, @visits)
+
   // If the product wasn't scanned, its shelf was empty at some time during the visit.
   first_reading = first.readings.get(sku)
     else Reading { units: 0, from: first.opened, until: first.closed }
   zone = first.zone
+  recounts: [Reading] = @recounts.get((zone, sku)) else []
+  prove is_in_order(recounts)
+  prove is_first_count(first_reading, zone, sku, @visits)
+  prove every reading in recounts { is_recount(reading, zone, sku, @visits) }
+  prove every visit in @visits {
+    if recount_in(visit, zone, sku) is some(reading) { recounts.has(reading) }
+  }
+
   match recounts {
     [] => ZoneCount { zone, reading: first_reading, replaced: none }
     [only] => ZoneCount { zone, reading: only, replaced: first_reading }
@@ -227,6 +279,45 @@ spec fn is_ready(sku: Sku, plan: ZonePlan, visits: [Visit]) -> Bool {
     }
 }
 
+// A zone's reading is its latest recount, or else its first count. It replaced the one just before.
+spec fn is_latest(counted: ZoneCount, sku: Sku, visits: [Visit]) -> Bool {
+  zone = counted.zone
+  replaced = counted.replaced
+    else return is_first_count(counted.reading, zone, sku, visits)
+      and every visit in visits { recount_in(visit, zone, sku) is none }
+
+  follows_first_count = is_first_count(replaced, zone, sku, visits) and every visit in visits {
+    if recount_in(visit, zone, sku) is some(other) { other == counted.reading }
+  }
+
+  follows_recount = is_recount(replaced, zone, sku, visits)
+    and replaced.until < counted.reading.until
+    and every visit in visits {
+      if recount_in(visit, zone, sku) is some(other) {
+        other == counted.reading or other == replaced or other.until < replaced.until
+      }
+    }
+
+  is_recount(counted.reading, zone, sku, visits) and (follows_first_count or follows_recount)
+}
+
+spec fn is_first_count(reading: Reading, zone: Zone, sku: Sku, visits: [Visit]) -> Bool {
+  any visit in visits {
+    visit.zone == zone and not visit.is_recount and match visit.readings.get(sku) {
+      some(scanned) => reading == scanned
+      none => reading.units == 0 and reading.from == visit.opened and reading.until == visit.closed
+    }
+  }
+}
+
+spec fn is_recount(reading: Reading, zone: Zone, sku: Sku, visits: [Visit]) -> Bool {
+  any visit in visits { recount_in(visit, zone, sku) == some(reading) }
+}
+
+spec fn recount_in(visit: Visit, zone: Zone, sku: Sku) -> Reading? {
+  if visit.is_recount and visit.zone == zone { visit.readings.get(sku) } else { none }
+}
+
 // ## What a Tally's fields hold
 
 spec fn has_only_places(
@@ -255,4 +346,26 @@ spec fn lists_first_counts(first_counts: Map<Zone, Visit>, visits: [Visit]) -> B
   (every zone, first in first_counts {
     first.zone == zone and not first.is_recount and any visit in visits { identical(visit, first) }
   }) and every visit in visits { visit.is_recount or first_counts.has(visit.zone) }
+}
+
+spec fn has_only_recounts(recounts: Map<(Zone, Sku), List<Reading>>, visits: [Visit]) -> Bool {
+  every key, readings in recounts {
+    every reading in readings { is_recount(reading, key.0, key.1, visits) }
+  }
+}
+
+spec fn has_recounts(recounts: Map<(Zone, Sku), List<Reading>>, visit: Visit) -> Bool {
+  not visit.is_recount or every sku, reading in visit.readings {
+    recounts.get((visit.zone, sku)) is some(readings) and readings.has(reading)
+  }
+}
+
+spec fn is_oldest_first(recounts: Map<(Zone, Sku), List<Reading>>) -> Bool {
+  every _, readings in recounts { is_in_order(readings) }
+}
+
+spec fn is_in_order(readings: [Reading]) -> Bool {
+  every j in 0..readings.size {
+    every i in 0..j { readings[i].until < readings[j].until }
+  }
 }
