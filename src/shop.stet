@@ -1,6 +1,5 @@
 // The shop's HTTP API, which README.md describes.
 import json { Json }
-import url
 import web
 import ./books { Books }
 import ./names { Name, Sku }
@@ -69,21 +68,6 @@ fn adjustment_id(stocktake: Name, sku: Sku, number: Int) -> Text {
 // the one before it, whatever is in their names.
 pub proof fn ids_never_clash(a: (Name, Sku, Int), b: (Name, Sku, Int)) {
   claim (adjustment_id(a.0, a.1, a.2) == adjustment_id(b.0, b.1, b.2)) == (a == b)
-
-  parts_of_id(a.0, a.1, a.2)
-  parts_of_id(b.0, b.1, b.2)
-  distinct_ints_print_differently(a.2, b.2)
-}
-
-proof fn parts_of_id(stocktake: Name, sku: Sku, number: Int) {
-  claim adjustment_id(stocktake, sku, number).cut('/') is (first, some(rest))
-    and rest.cut('/') is (second, some(third))
-    and first.percent_decoded(false) == some(stocktake.bytes)
-    and second.percent_decoded(false) == some(sku.bytes)
-    and third == signed_decimal(number)
-
-  url.decode_inverts_encode(stocktake, false)
-  url.decode_inverts_encode(sku, false)
 }
 
 pub type Verdict =

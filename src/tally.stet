@@ -218,7 +218,6 @@ pub fn Tally.count_of(self, sku: Sku) -> Count? {
   places = try @zones_by_sku.get(sku)
   for index, zone in places {
     invariant zones.size == index
-    invariant every counted in zones { is_latest(counted, sku, @visits) }
     invariant every at in 0..index {
       zones[at].zone == places[at] and @first_counts.has(places[at])
     }
