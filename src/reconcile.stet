@@ -88,6 +88,16 @@ pub fn assess(count: Count, books: Books, policy: Policy) -> Finding {
     measure.applied == own.sum(past => past.units) and measure.adjustments == own.size
   }
 
+  // A recount confirms the count before it if what was sold and delivered between them explains it.
+  claim if result is :measured(measure) {
+    measure.is_confirmed
+      == (count.replaced_total() is some(earlier)
+        and count.total().units
+          == earlier.units
+            - units_between(earlier.until, count.total().until, books.sales)
+            + units_between(earlier.until, count.total().until, books.deliveries))
+  }
+
   total = count.total()
   ours = books.adjustments.filter(past => past.stocktake == policy.stocktake)
   if ours.any(past => past.counted_at is some(at) and at > total.until) { return :outdated }
@@ -107,6 +117,17 @@ pub fn assess(count: Count, books: Books, policy: Policy) -> Finding {
 
 // Two counts agree if what was sold and delivered between them explains their difference.
 fn agree(earlier: Reading, later: Reading, books: Books) -> Bool {
+  claim if earlier.until <= later.until {
+    result
+      == (later.units
+        == earlier.units
+          - units_between(earlier.until, later.until, books.sales)
+          + units_between(earlier.until, later.until, books.deliveries))
+  } by {
+    units_split(earlier.until, later.until, books.sales)
+    units_split(earlier.until, later.until, books.deliveries)
+  }
+
   earlier.units + change_after(earlier.until, books)
     == later.units + change_after(later.until, books)
 }
@@ -162,6 +183,10 @@ spec fn any_near(movements: [Movement], count: Count, policy: Policy) -> Bool {
   any movement in movements {
     has_begun(count, policy, movement.at) and not is_over(count, policy, movement.at)
   }
+}
+
+spec fn units_between(after: Moment, until: Moment, movements: [Movement]) -> Int {
+  movements.sum(movement => if after < movement.at <= until { movement.units } else { 0 })
 }
 
 spec fn has_later_count(count: Count, books: Books, policy: Policy) -> Bool {
@@ -248,6 +273,14 @@ pub proof fn history_is_enough(
   prove any_during(reply.deliveries, total, policy.margin)
     == any_during(whole.deliveries, total, policy.margin)
   prove doubt_about(total, reply, policy) == doubt_about(total, whole, policy)
+}
+
+proof fn units_split(after: Moment, until: Moment, movements: [Movement]) {
+  require after <= until
+
+  claim movements.filter(movement => movement.at > after).sum(movement => movement.units)
+    == units_between(after, until, movements)
+      + movements.filter(movement => movement.at > until).sum(movement => movement.units)
 }
 
 proof fn older_movements_are_ignored(since: Moment, a: [Movement], b: [Movement], time: Moment) {

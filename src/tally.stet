@@ -28,7 +28,16 @@ pub fn Count.total(self) -> Reading {
 
 // The same for the readings that those replaced, or none unless every zone has been recounted.
 pub fn Count.replaced_total(self) -> Reading? {
+  claim (result is not none) == @zones.all(zone => zone.replaced is not none)
   claim if result is some(earlier) { earlier.until <= @total().until }
+  claim if result is some(earlier) {
+    earlier.units == @zones.sum(zone => zone.replaced?.units else 0)
+  }
+
+  claim if result is some(earlier) {
+    @zones.all(zone => zone.replaced is some(reading) and reading.until <= earlier.until)
+      and @zones.any(zone => zone.replaced?.until == earlier.until)
+  }
 
   replaced = @zones.filter_map(zone => zone.replaced)
   if replaced.size == @zones.size { sum_of(replaced) } else { none }
