@@ -33,6 +33,8 @@ pub shared type FakeShop {
   mishaps: Map<Text, List<Mishap>> = Map(),
   // Each request to adjust, as in "beans -3, rice 1".
   pub readonly postings: List<Text> = [],
+  // The ids that were sent again after they had landed.
+  pub readonly repeats: List<Text> = [],
 }
 
 pub fn FakeShop.new() -> FakeShop { FakeShop {} }
@@ -102,6 +104,7 @@ fn FakeShop.answer_query(self, query: Query) -> FakeResponse {
 
 fn FakeShop.answer_posting(edit self, items: [Item], now: Moment) -> FakeResponse {
   @postings.push(items.map(item => "{item.sku} {item.units}").join(", "))
+  @repeats.append(items.map(item => item.id).filter(id => @landed_ids.has(id)))
   var results = List<Result>()
   for item in items {
     id = item.id

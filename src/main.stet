@@ -10,6 +10,10 @@ import ./shop
 import ./tally { Tally }
 import ./zone_plan
 
+// So the claims in posting.stet cover every adjustment that's sent.
+claim never uses shop.Shop.post except [posting.send]
+claim never uses posting.send except [posting.post_batch]
+
 // Posts a crew's shelf counts to the shop at SHOP_URL, with the token in SHOP_TOKEN.
 data Options {
   files: Files,                         // all the scanners' files so far, with any recounts

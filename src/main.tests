@@ -367,6 +367,55 @@ test "whatever fails, each adjustment lands once" {
   })
 }
 
+type Trouble = busy | rejected | no_receipt | crash
+type Troubles = List<Trouble> where it.size <= 6
+type SmallBatch = Int where 1 <= it <= 4
+
+fn Trouble.mishap(self) -> Mishap {
+  match self {
+    :busy => :busy
+    :rejected => :rejected
+    :no_receipt => :no_receipt
+    :crash => :crash
+  }
+}
+
+// Product n has 20 on the books, and is n + 1 short.
+test "whichever products have trouble, only those that didn't land are resent" (
+  troubles: [Troubles; 4],
+  batch: SmallBatch,
+) {
+  with_shop(() => {
+    var plan = "zone,sku\n", rows: List<Text> = ["09:00 count aisle"]
+    for n in 0..4 {
+      plan.add("aisle,p{n}\n")
+      rows.push("09:01 scan aisle p{n} {19 - n}")
+      Peers.stock("p{n}", 20)
+      Peers.plan_mishaps("p{n}", troubles[n].map(trouble => trouble.mishap()))
+    }
+
+    rows.push("09:05 close aisle")
+    write_file("plan.csv", plan)
+    write_file("a.csv", scanner_file(rows.map(row => row[..])))
+    run = stocktake("a.csv --batch {batch}")
+
+    // The report and the exit code say what really landed.
+    expect (run.exit_code == 0) == every n in 0..4 { Peers.on_hand("p{n}") == 19 - n }
+    for n in 0..4 {
+      has_landed = Peers.adjustments("p{n}") == [-n - 1]
+      expect run.stdout.contains("p{n}: discrepancy {-n - 1}, posted {-n - 1}\n") == has_landed
+      expect Peers.postings.count(posting => posting.contains("p{n} ")) <= 5
+    }
+
+    expect Peers.postings.all(posting => posting.count("p") <= batch)
+
+    for n in 0..4 { Peers.plan_mishaps("p{n}", []) }
+    expect stocktake("a.csv --batch {batch}").exit_code == 0
+    for n in 0..4 { expect Peers.adjustments("p{n}") == [-n - 1] }
+    expect Peers.repeats.is_empty()
+  })
+}
+
 test "whatever befell the first count's run, a recount leaves the books right" {
   with_shop(() => {
     _ = simulate(() => stocktake("a.csv b.csv"))

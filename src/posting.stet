@@ -87,6 +87,14 @@ pub fn post_all(shop: Shop, edit outcomes: [Outcome], policy: Policy, batch_size
 
 // Here and below, a batch is a list of positions in `outcomes`.
 fn post_batch(shop: Shop, edit outcomes: [Outcome], batch: [Size], policy: Policy) {
+  // The books are read again before each resend.
+  claim before send(_, _, _, _) { send.calls.size == reread.calls.size }
+
+  // What's resent is still due: it hasn't been seen to land, and wasn't rejected.
+  claim before send(_, known, sent, _) {
+    send never called or every index in sent { index < known.size and known[index].is_due() }
+  }
+
   var open = copy batch, retries = backoff.Backoff.new(max_attempts, first_delay: 1s)
   loop {
     var failure: error.Error? = none
@@ -116,6 +124,15 @@ fn post_batch(shop: Shop, edit outcomes: [Outcome], batch: [Size], policy: Polic
 fn is_final(e: error.Error) -> Bool { e.had_no_effect() and not backoff.is_retryable(e) }
 
 fn send(shop: Shop, edit outcomes: [Outcome], batch: [Size], policy: Policy) {
+  // Each product's adjustment is made from its own count, and from what's due for it.
+  claim before Shop.post(_, sent) {
+    sent.size == batch.size and every position, index in batch {
+      index < (old outcomes).size
+        and (old outcomes)[index].finding is :measured(measure)
+        and sent[position] == Adjustment.new(policy.stocktake, (old outcomes)[index].count, measure)
+    }
+  }
+
   var adjustments = List<Adjustment>()
   for index in batch {
     edit outcome = outcomes[index]
