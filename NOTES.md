@@ -15,6 +15,10 @@ SPEC.md is a short brief, so these were decided without the owner.
    number. A fraction is refused, and never rounded.
 6. **Do the scanners' and the tills' clocks agree?** They're taken to, and goods are taken to leave
    the shelf when they're paid for, unless `--margin` gives some slack.
+7. **Should every missing file be caught?** It isn't. A run that lacks one zone's recount undoes it if
+   another zone was recounted later (README.md, "If a file is left out"). With only `counted_at` in
+   the books, that looks the same as a recount that's uploaded late, which has to be posted. To tell
+   them apart, the shop would have to keep each zone's time with an adjustment.
 
 ## Rules that must always hold
 1. A sale made after the count is never erased or subtracted twice.
@@ -44,7 +48,8 @@ SPEC.md is a short brief, so these were decided without the owner.
   instant.
 - A recount, or a find outside the planned zones, is posted once even if its difference is 0, so that
   an earlier request that's still on its way can't undo it. A first count that matches posts nothing.
-- A product that the shop has adjusted from a later count than the files have is left alone.
+  Nor does a difference of 0 if the product's last scan has already been posted, so there a late
+  request can leave the books wrong until the next run.
 - A batch is tried five times, and the books are read again before each resend. A rejected adjustment
   isn't resent until the next run. If a whole request is refused or keeps failing, posting stops.
 - Names are compared exactly, after spaces around them are dropped.

@@ -169,13 +169,61 @@ test "each recount posts the difference from what was applied" {
   })
 }
 
-test "a run that lacks a recount's file doesn't undo it" {
+test "a run that lacks the file with a product's last scan doesn't undo what that posted" {
   with_shop(() => {
     write_recount("c.csv", "14:00", 14)
     _ = stocktake("a.csv b.csv c.csv")
     run = stocktake("a.csv b.csv")
     expect run.exit_code == 1 and run.stdout.contains("beans: failed: it was adjusted from a later")
     expect Peers.adjustments("beans") == [-1]
+  })
+}
+
+fn write_rice(file: Str, clock: Str, visit: Str, zone: Str, rice: Int) {
+  write_file(file, scanner_file([
+    "{clock} {visit} {zone}",
+    "{clock} scan {zone} rice {rice}",
+    "{clock} close {zone}",
+  ]))
+}
+
+// The books only say when the last scan was, so this looks just like a file that has come in late.
+// README.md says so, and it's an open question in NOTES.md.
+test "a missing file isn't caught if another has a later scan, and a run with them all mends it" {
+  with_shop(() => {
+    Peers.stock("rice", 30)
+    write_rice("a.csv", "09:00", "count", "aisle", 7)
+    write_rice("b.csv", "09:30", "count", "back", 20)
+    (visit, zone, found) = each(("recount", "aisle", 10), ("count", "tills", 3))
+    write_rice("c.csv", "14:00", visit, zone, found)
+    write_rice("d.csv", "15:00", "recount", "back", 20)
+    expect stocktake("a.csv b.csv c.csv d.csv").exit_code == 0 and Peers.on_hand("rice") == 30
+
+    expect stocktake("a.csv b.csv d.csv").exit_code == 0 and Peers.on_hand("rice") == 27
+    expect stocktake("a.csv b.csv c.csv").exit_code == 1 and Peers.on_hand("rice") == 27
+    expect stocktake("a.csv b.csv c.csv d.csv").exit_code == 0
+    expect Peers.adjustments("rice") == [0, -3, 3]
+  })
+}
+
+test "a run that lacks a planned zone's first count leaves its products alone" {
+  with_shop(() => {
+    _ = stocktake("a.csv b.csv")
+    run = stocktake("a.csv")
+    expect run.exit_code == 0 and run.stdout.contains("Zones not in yet: back, tills\n")
+    expect Peers.postings == ["beans -3, rice 1"]
+  })
+}
+
+test "a recount that's uploaded after a later one of another zone posts its difference, if any" {
+  with_shop(() => {
+    write_rice("d.csv", "15:00", "recount", "back", 20)
+    _ = stocktake("a.csv b.csv d.csv")
+    rice = each(5, 7)
+    write_rice("c.csv", "14:00", "recount", "aisle", rice)
+    expect stocktake("a.csv b.csv c.csv d.csv").exit_code == 0
+    expect Peers.adjustments("rice")[1..].map(units => "{units}").join(",")
+      == if rice == 5 { "" } else { "2" }
   })
 }
 
