@@ -68,13 +68,14 @@ fn check_sheet_is_not_input(options: Options) {
 fn run(options: Options) -> u8 {
   claim if options.dry_run { shop.Shop.post never called }
 
+  name = Name.of(options.name.trim()) else fail bad_input("--name can't be blank")
   store = shop.configured() catch e { fail bad_input("{e}") }
   check_sheet_is_not_input(options)
   combined = read_tally(options)
   skus = combined.skus()
   counts = skus.filter_map(sku => combined.count_of(sku))
 
-  policy = Policy { stocktake: options.name, margin: options.margin }
+  policy = Policy { stocktake: name, margin: options.margin }
   var outcomes = posting.survey(store, counts, policy, options.batch) catch e {
     fail Stop { exit_code: 3, message: "can't read the shop's books, so nothing was posted: {e}" }
   }

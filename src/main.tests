@@ -227,6 +227,18 @@ test "a recount that's uploaded after a later one of another zone posts its diff
   })
 }
 
+test "spaces around the stocktake's name don't make it another stocktake" {
+  with_shop(() => {
+    _ = stocktake("a.csv")
+    write_recount("c.csv", "14:00", 14)
+    options = "--plan plan.csv --sheet sheet.csv a.csv c.csv"
+    expect run_command("--name ' ' {options}")
+      == CommandResult { exit_code: 2, stderr: "stocktake: --name can't be blank\n" }
+    expect run_command("--name ' spring ' {options}").exit_code == 0
+    expect Peers.adjustments("beans") == [-3, 2]
+  })
+}
+
 test "a shop's second stocktake adjusts the products that its first one did" {
   with_shop(() => {
     expect stocktake("a.csv").exit_code == 0
