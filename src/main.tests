@@ -89,7 +89,14 @@ test "bad input is refused before the shop is called" {
   with_shop(() => {
     write_file("stray.csv", scanner_file(["09:00 scan aisle beans 1"]))
     write_file("again.csv", scanner_file(["10:00 count aisle", "10:05 close aisle"]))
+    write_file("attic.csv", scanner_file(["10:00 count attic", "10:05 close attic"]))
+    write_recount("early.csv", "09:03", 1)
     (file, message) = each(
+      ("attic.csv", "zone attic isn't in the plan"),
+      (
+        "early.csv",
+        "zone aisle was recounted at 2027-02-28T09:03:00.000Z, before its first count closed",
+      ),
       ("gone.csv", `"gone.csv": no such file or folder`),
       ("stray.csv", "stray.csv: line 2: this zone isn't open"),
       ("again.csv", "zone aisle has two different first counts"),
@@ -98,6 +105,15 @@ test "bad input is refused before the shop is called" {
     expect stocktake("a.csv {file}")
       == CommandResult { exit_code: 2, stderr: "stocktake: {message}\n" }
     expect since.outgoing_calls("POST").is_empty()
+  })
+}
+
+test "a bad plan or option is refused before the shop is called" {
+  with_shop(() => {
+    option = each("", "--margin=-1s", "--batch 0", "--large 0")
+    if option == "" { write_file("plan.csv", "zone,sku\n,beans\n") }
+    since = checkpoint()
+    expect stocktake("a.csv {option}").exit_code == 2 and since.outgoing_calls("POST").is_empty()
   })
 }
 
@@ -389,7 +405,8 @@ test "the shop is asked for the sales and deliveries between a count and its rec
 
 test "the sheet never overwrites an input" {
   with_shop(() => {
-    run = run_command("--name spring --plan plan.csv --sheet {each("./a.csv", "plan.csv")} a.csv")
+    sheet = each("./a.csv", "b.csv", "plan.csv")
+    run = run_command("--name spring --plan plan.csv --sheet {sheet} a.csv b.csv")
     expect run.exit_code == 2 and run.stderr.contains("would overwrite")
   })
 }

@@ -52,8 +52,21 @@ test "a row that's out of place is refused, with its line" {
     ("08:59 close aisle", Problem.time_went_back),
     ("09:01 scan aisle beans", Problem.half_a_scan),
     ("09:01 close aisle beans 1", Problem.not_a_scan),
+    ("09:01 close aisle beans", Problem.not_a_scan),
   )
   expect parse(scanner_file(["09:00 count aisle", row])) fails BadRow { line: 3, problem }
+}
+
+test "a row can't be earlier than the scan before it" {
+  row = each("09:01 scan aisle beans 1", "09:01 scan aisle rice 1", "09:01 close aisle")
+  text = scanner_file(["09:00 count aisle", "09:02 scan aisle beans 1", row])
+  expect parse(text) fails BadRow { line: 4, problem: :time_went_back }
+}
+
+test "spaces around a name are dropped" {
+  text = scanner_file(two_visits)
+  padded = text.replace("aisle", " aisle ").replace("beans", each(" beans ", `" beans "`))
+  expect parse(padded).visits == parse(text).visits
 }
 
 test "a scan or a close needs an open zone" {

@@ -81,3 +81,15 @@ test "visits that contradict the plan or each other are refused" {
     recount("14:00", "aisle", "beans 1") + recount("14:00", "aisle", "beans 2")
   ) fails Conflict.tied_recounts("aisle", "beans", at("14:00"))
 }
+
+test "two first counts of a zone are refused if they differ in just a quantity" {
+  edited = aisle.map(row => row.replace("beans 12", "beans 13"))
+  expect combined(aisle + edited) fails Conflict.two_first_counts("aisle")
+}
+
+test "a recount may begin as its zone's first count closes, and no sooner" {
+  expect units(aisle + recount("09:05", "aisle", "beans 1"), "beans") == [1]
+
+  overlapping: List<Text> = ["09:04 recount aisle", "09:06 scan aisle beans 1", "09:07 close aisle"]
+  expect combined(overlapping + aisle) fails Conflict.early_recount("aisle", at("09:04"))
+}
