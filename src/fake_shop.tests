@@ -26,11 +26,15 @@ pub type Mishap =
   | no_receipt             // It lands, and is left out of the reply.
   | crash                  // The request ends in a 500 before it lands.
   | overtaken(units: Int)  // An earlier run's adjustment with the same id lands just before it.
+  | corrected(units: Int)  // The shop is busy, and its staff adjust the product meanwhile.
 
 pub shared type FakeShop {
   ledgers: Map<Text, Ledger> = Map(),
   landed_ids: Set<Text> = Set(),
   mishaps: Map<Text, List<Mishap>> = Map(),
+  refusals: Map<Text, List<Int>> = Map(),
+  // The skus in each query, as in "beans, rice".
+  pub readonly queries: List<Text> = [],
   // Each request to adjust, as in "beans -3, rice 1".
   pub readonly postings: List<Text> = [],
   // The ids that were sent again after they had landed.
@@ -62,6 +66,11 @@ pub fn FakeShop.plan_mishaps(edit self, sku: Str, mishaps: [Mishap]) {
   @mishaps[sku] = mishaps.reversed()
 }
 
+// The next requests to /stock/NAME get this status, and do nothing.
+pub fn FakeShop.plan_refusals(edit self, name: Str, status: Int, times: Size) {
+  @refusals[name] = List.filled(times, status)
+}
+
 pub fn FakeShop.on_hand(self, sku: Str) -> Int { @ledgers[sku].on_hand }
 
 pub fn FakeShop.adjustments(self, sku: Str) -> List<Int> {
@@ -72,6 +81,11 @@ pub FakeShop is Peers {
   fn respond(edit self, request: PeerRequest) -> FakeResponse {
     if request.header("authorization") != "Bearer placeholder-token" {
       return FakeResponse { status: 401 }
+    }
+
+    if request.route is [_, "stock", name]
+        and @refusals.get_or_insert(name, []).pop() is some(status) {
+      return FakeResponse { status }
     }
 
     match request.route {
@@ -87,7 +101,8 @@ pub FakeShop is Peers {
   }
 }
 
-fn FakeShop.answer_query(self, query: Query) -> FakeResponse {
+fn FakeShop.answer_query(edit self, query: Query) -> FakeResponse {
+  @queries.push(query.skus.join(", "))
   var products = Map<Text, Ledger>()
   for sku in query.skus {
     var ledger = copy @ledgers.get(sku) else continue
@@ -115,6 +130,11 @@ fn FakeShop.answer_posting(edit self, items: [Item], now: Moment) -> FakeRespons
       some(:rejected) => results.push(Result { id, status: "rejected", reason: "it's delisted" })
       some(:no_receipt) => _ = @apply(item, now)
       some(:crash) => return FakeResponse { status: 500 }
+      some(:corrected(units)) => {
+        @ledgers[item.sku].on_hand += units
+        @ledgers[item.sku].adjustments.push(Entry { at: now, units })
+        results.push(Result { id, status: "retry" })
+      }
       some(:overtaken(units)) => {
         _ = @apply(Item { ..item, units }, now)
         results.push(Result { id, status: @apply(item, now) })

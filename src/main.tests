@@ -134,6 +134,31 @@ test "books that can't be read, or are incomplete, end the run" {
   })
 }
 
+test "a field that's left out of the books isn't taken to be empty" {
+  with_shop(() => {
+    fields: List<Text> = [
+      `"on_hand":15`,
+      `"complete_until":"2027-03-01T00:00:00Z"`,
+      `"sales":[]`,
+      `"deliveries":[]`,
+      `"adjustments":[]`,
+    ]
+    left_out = each(0..=5)  // At 5, nothing is.
+    books = fields.filter(field => fields.find(field) != left_out).join(",")
+    set_peer_behavior("shop", Behavior { body: `{"products":{"beans":{` + books + "}}}" })
+    expect stocktake("a.csv --dry-run").exit_code == if left_out == 5 { 0 } else { 3 }
+  })
+}
+
+test "the books are read in batches, and a query that fails is tried again" {
+  with_shop(() => {
+    Peers.plan_refusals("query", each(429, 500, 502, 503, 504), 2)
+    (batch, queries) = each((1, "beans; rice"), (2, "beans, rice"))
+    expect stocktake("a.csv b.csv --batch {batch}").exit_code == 0
+    expect Peers.queries.join("; ") == queries
+  })
+}
+
 // ## Posting
 
 fn write_recount(file: Str, clock: Str, beans: Int) {
@@ -296,6 +321,22 @@ test "if an earlier run's adjustment lands first, the rest is posted after it" {
     Peers.plan_mishaps("beans", [:overtaken(-5)])
     expect stocktake("a.csv b.csv").exit_code == 0
     expect Peers.adjustments("beans") == [-5, 2]
+  })
+}
+
+test "an adjustment isn't sent again if someone else has corrected the product meanwhile" {
+  with_shop(() => {
+    Peers.plan_mishaps("beans", [:corrected(-3)])
+    expect stocktake("a.csv b.csv").exit_code == 0
+    expect Peers.postings == ["beans -3, rice 1"] and Peers.on_hand("beans") == 12
+    expect sheet_rows() == ["aisle,beans,adjusted by someone else since the count"]
+  })
+}
+
+test "posting outlasts a shop that's too busy for a while" {
+  with_shop(() => {
+    Peers.plan_refusals("adjustments", 429, 6)
+    expect stocktake("a.csv b.csv").exit_code == 0 and Peers.postings == ["beans -3, rice 1"]
   })
 }
 
@@ -537,6 +578,19 @@ test "a first count that lands late doesn't undo a revised count that found the 
     for _ in 0..2 { expect stocktake("a.csv c.csv").exit_code == 0 }
     wait(10m)
     expect Peers.on_hand("beans") == 15 and Peers.adjustments("beans") == [0]
+  })
+}
+
+test "a first count that lands late doesn't undo a recount of just one of two zones" {
+  with_shop(() => {
+    set_peer_behavior("shop", Behavior { path: "/stock/adjustments", response: :late(5m) })
+    expect stocktake("a.csv b.csv").exit_code == 3
+
+    set_peer("shop", :ok)
+    write_rice("c.csv", "14:00", "recount", "back", 19)
+    expect stocktake("a.csv b.csv c.csv").exit_code == 0
+    wait(10m)
+    expect Peers.on_hand("rice") == 24 and Peers.adjustments("rice") == [0]
   })
 }
 

@@ -87,8 +87,9 @@ pub fn post_all(shop: Shop, edit outcomes: [Outcome], policy: Policy, batch_size
 
 // Here and below, a batch is a list of positions in `outcomes`.
 fn post_batch(shop: Shop, edit outcomes: [Outcome], batch: [Size], policy: Policy) {
-  // The books are read again before each resend.
+  // The books are read again before each resend, once a slow request has had time to land.
   claim before send(_, _, _, _) { send.calls.size == reread.calls.size }
+  claim before reread(_, _, _, _) { backoff.Backoff.wait.calls.size > reread.calls.size }
 
   // What's resent is still due: it hasn't been seen to land, and wasn't rejected.
   claim before send(_, known, sent, _) {

@@ -39,6 +39,8 @@ pub fn Measure.due(self) -> Int { @discrepancy - @applied }
 pub fn Measure.is_settled(self) -> Bool { @due() == 0 and not @is_unposted_revision }
 
 pub fn Measure.after_landing(self) -> Measure {
+  claim result.is_settled() and result.discrepancy == @discrepancy
+
   Measure {
     ..self,
     applied: @discrepancy,
