@@ -85,6 +85,30 @@ test "the report says why a product couldn't be measured" {
   })
 }
 
+test "a product that waits for the shop's records doesn't fail the run" {
+  with_shop(() => {
+    Peers.set_complete_until("beans", at("09:00"))
+    expect stocktake("a.csv b.csv").exit_code == 0 and Peers.postings == ["rice 1"]
+  })
+}
+
+test "by default there's no margin, 9 units aren't large, and a batch is 200 products" {
+  with_shop(() => {
+    var plan = copy plan_file
+    for n in 0..199 {
+      plan.add("aisle,p{n}\n")
+      Peers.stock("p{n}", 0)
+    }
+
+    write_file("plan.csv", plan)
+    Peers.stock("beans", 21)
+    Peers.sell("beans", at("09:01") + 1us, 1)
+    expect stocktake("a.csv b.csv").exit_code == 0
+    expect Peers.adjustments("beans") == [-9] and sheet_rows().is_empty()
+    expect Peers.queries.map(skus => skus.split(',').count()) == [200, 1]
+  })
+}
+
 test "bad input is refused before the shop is called" {
   with_shop(() => {
     write_file("stray.csv", scanner_file(["09:00 scan aisle beans 1"]))
@@ -351,6 +375,24 @@ test "a rejected adjustment is reported, and isn't sent again until the next run
   })
 }
 
+test "the shop's reason for a rejection can't send codes to the terminal" {
+  with_shop(() => {
+    body = `{"results":[{"id":"spring/beans/1","status":"rejected","reason":"no\u001b[2J"}]}`
+    set_peer_behavior("shop", Behavior { path: "/stock/adjustments", body })
+    run = stocktake("a.csv")
+    expect run.stdout.contains("the shop rejected -3: no") and not run.stdout.contains("\u{1b}")
+  })
+}
+
+test "an unconfirmed adjustment sets the exit code, even beside a rejected one" {
+  with_shop(() => {
+    (rejected, busy) = each(("beans", "rice"), ("rice", "beans"))
+    Peers.plan_mishaps(rejected, [:rejected])
+    Peers.plan_mishaps(busy, List.filled(5, Mishap.busy))
+    expect stocktake("a.csv b.csv").exit_code == 3
+  })
+}
+
 test "a product that keeps failing is tried five times, and doesn't hold up the others" {
   with_shop(() => {
     Peers.plan_mishaps("beans", List.filled(9, Mishap.busy))
@@ -397,6 +439,23 @@ test "a large discrepancy is posted, and stays on the sheet until two counts agr
     write_recount("d.csv", "15:00", 117)
     _ = stocktake("a.csv b.csv c.csv d.csv")
     expect sheet_rows().is_empty() and Peers.adjustments("beans") == [-10, 108, 0]
+  })
+}
+
+test "a large discrepancy is on the sheet even if it didn't land" {
+  with_shop(() => {
+    Peers.stock("beans", 22)
+    Peers.plan_mishaps("beans", List.filled(5, each(Mishap.busy, Mishap.rejected)))
+    _ = stocktake("a.csv {each("", "--dry-run")}")
+    expect Peers.on_hand("beans") == 22 and sheet_rows() == ["aisle,beans,large discrepancy"]
+  })
+}
+
+test "a delivery during the count goes on the sheet" {
+  with_shop(() => {
+    Peers.deliver("beans", at("09:01"), 6)
+    expect stocktake("a.csv").exit_code == 0 and Peers.postings.is_empty()
+    expect sheet_rows() == ["aisle,beans,delivered during the count"]
   })
 }
 
