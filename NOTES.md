@@ -52,6 +52,7 @@ SPEC.md is a short brief, so these were decided without the owner.
   request can leave the books wrong until the next run.
 - A batch is tried five times, and the books are read again before each resend. A rejected adjustment
   isn't resent until the next run. If a whole request is refused or keeps failing, posting stops.
+  Within a try, a request that the shop turns away unread, as with a 429, is repeated as it is.
 - Names are compared exactly, after spaces around them are dropped.
 - A scan's quantity is 0 to 4,294,967,295, and the shop's numbers are within a trillion of 0. A reply
   may be up to 256 MiB, and a smaller `--batch` gives smaller replies.
