@@ -67,6 +67,15 @@ test "a product waits for a zone that's missing or isn't closed" {
   })
 }
 
+test "a product that's found in a zone that isn't closed waits for it, whatever the plan says" {
+  with_shop(() => {
+    write_file("c.csv", scanner_file(["09:03 count tills", "09:04 scan tills beans 3"]))
+    run = stocktake("a.csv c.csv")
+    expect run.exit_code == 0 and Peers.postings.is_empty()
+    expect run.stdout == "Zones not in yet: back, tills\n2 products, 2 waiting for a zone\n"
+  })
+}
+
 test "the report says why a product couldn't be measured" {
   with_shop(() => {
     write_file("plan.csv", plan_file + "tills,gum\n")
