@@ -76,6 +76,42 @@ test "a product that's found in a zone that isn't closed waits for it, whatever 
   })
 }
 
+// How much of a visit has been uploaded, and whether beans are among its scans.
+type Uploaded = nothing | open(has_beans: Bool) | closed(has_beans: Bool)
+
+test "however much is uploaded, a product is adjusted exactly when all its zones are in" (
+  counts: [Uploaded; 3],
+  recounts: [Uploaded; 3],
+  is_planned: Bool,
+) {
+  with_shop(() => {
+    write_file("plan.csv", "zone,sku\nz0,{if is_planned { "beans" } else { "" }}\nz1,\nz2,\n")
+    var files = "", found_in = Set<Int>()
+    for (clock, action, visits) in [("09:00", "count", counts), ("14:00", "recount", recounts)] {
+      for n, uploaded in visits {
+        var rows = List<Text>()
+        if uploaded is not :nothing { rows.push("{clock} {action} z{n}") }
+        if uploaded is :open(true) | :closed(true) {
+          rows.push("{clock} scan z{n} beans 1")
+          found_in.add(n)
+        }
+
+        if uploaded is :closed(_) { rows.push("{clock} close z{n}") }
+        write_file("{action}{n}.csv", scanner_file(rows.map(row => row[..])))
+        files.add(" {action}{n}.csv")
+      }
+    }
+
+    is_known = is_planned or counts.has(:closed(true)) or recounts.has(:closed(true))
+    are_all_in = every n in 0..3 {
+      if n == 0 or found_in.has(n) or not is_planned { counts[n] is :closed(_) }
+    }
+
+    expect stocktake(files).exit_code == 0
+    expect Peers.postings.size == if is_known and are_all_in { 1 } else { 0 }
+  })
+}
+
 test "the report says why a product couldn't be measured" {
   with_shop(() => {
     write_file("plan.csv", plan_file + "tills,gum\n")
