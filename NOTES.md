@@ -42,7 +42,8 @@ SPEC.md is a short brief, so these were decided without the owner.
 - Stock that's found outside a product's planned zones is added to its count. A product that isn't in
   the plan waits for every zone. One that's neither planned nor scanned is left alone.
 - A recount doesn't bring a zone in. Of several recounts, the latest wins.
-- A visit that's still open where its file ends is left out, with a warning.
+- A visit that's still open where its file ends is left out, with a warning. If its zone isn't in, the
+  products that it has scanned wait for that zone.
 - The whole run is refused for a bad row, a zone that isn't in the plan, two different first counts of
   a zone, a recount that began before its zone's first count closed, or two different recounts at one
   instant.

@@ -25,5 +25,7 @@ pub const plan_file = "zone,sku\naisle,beans\naisle,rice\nback,rice\ntills,\n"
 
 // Combines these rows of a scanner's file under that plan.
 pub fn tally_of(rows: [Str]) -> tally.Tally {
-  tally.combine(zone_plan.parse(plan_file), scanner.parse(scanner_file(rows)).visits)
+  upload = scanner.parse(scanner_file(rows))
+  unclosed: List<scanner.Visit> = if upload.unclosed is some(visit) { [visit] } else { [] }
+  tally.combine(zone_plan.parse(plan_file), upload.visits, unclosed)
 }

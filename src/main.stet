@@ -40,18 +40,19 @@ fn read_tally(options: Options) -> Tally {
   plan_text = read_input(options.plan)
   plan = zone_plan.parse(plan_text) catch e { fail bad_input("{options.plan}: {e}") }
 
-  var visits = List<Visit>()
+  var visits = List<Visit>(), unclosed = List<Visit>()
   for file in options.files {
     text = read_input(file)
     upload = scanner.parse(text) catch e { fail bad_input("{file}: {e}") }
-    if upload.unclosed is some(zone) {
-      Log.line("stocktake: {file}: zone {zone} isn't closed, so that visit is left out")
+    if upload.unclosed is some(visit) {
+      Log.line("stocktake: {file}: zone {visit.zone} isn't closed, so that visit is left out")
+      unclosed.push(visit)
     }
 
     visits.append(upload.visits)
   }
 
-  tally.combine(plan, visits) catch e { fail bad_input("{e}") }
+  tally.combine(plan, visits, unclosed) catch e { fail bad_input("{e}") }
 }
 
 fn read_input(file: cli.File) -> Text {

@@ -14,8 +14,8 @@ pub data Visit {
   readings: Map<Sku, Reading>,
 }
 
-// `unclosed` is the zone that was still being counted where the file ends. Its scans are left out.
-pub data Upload { visits: List<Visit>, unclosed: Zone? }
+// `unclosed` is the visit that was still going on where the file ends.
+pub data Upload { visits: List<Visit>, unclosed: Visit? }
 
 type Action = count | recount | scan | close
 
@@ -44,7 +44,7 @@ pub fn parse(text: Str) -> Upload {
     add_row(edit visits, edit open, row) catch problem { fail BadRow { line: rows.line, problem } }
   }
 
-  Upload { visits, unclosed: open?.zone }
+  Upload { visits, unclosed: open }
 }
 
 // While a visit is open, its `closed` is the time of its latest row.

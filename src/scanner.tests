@@ -24,7 +24,7 @@ test "a product's scans in one visit add up, over the time that they span" {
 
 test "a visit that isn't closed is left out" {
   upload = parse(scanner_file(two_visits[..7]))
-  expect upload.visits.size == 1 and upload.unclosed == "back"
+  expect upload.visits.size == 1 and upload.unclosed?.zone == "back"
 }
 
 test "a file that's cut off anywhere never gives part of a visit" {

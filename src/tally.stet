@@ -56,8 +56,10 @@ fn sum_of(readings: [Reading]) -> Reading {
 pub type Tally {
   plan: ZonePlan,
   visits: ProofOnly<List<Visit>>,  // The claims judge a count by what the scanners recorded.
+  unclosed: ProofOnly<List<Visit>>,
   first_counts: Map<Zone, Visit>,
   recounts: Map<(Zone, Sku), List<Reading>>,
+  being_counted: Set<Sku>,
   // Where each product is planned to be, and anywhere else that it was found.
   zones_by_sku: Map<Sku, List<Zone>>,
   pub readonly missing_zones: List<Zone>,
@@ -68,6 +70,9 @@ pub type Tally {
   claim lists_first_counts(@first_counts, @visits)
   claim has_only_recounts(@recounts, @visits) and is_oldest_first(@recounts)
   claim every visit in @visits { has_recounts(@recounts, visit) }
+  claim every sku: Sku {
+    @being_counted.has(sku) == is_being_counted(sku, @visits, @unclosed)
+  }
   claim every zone in @plan.zones { @first_counts.has(zone) or @missing_zones.has(zone) }
   claim every zone in @missing_zones { @plan.zones.has(zone) and not @first_counts.has(zone) }
 
@@ -88,17 +93,43 @@ pub Conflict is Shown {
   }
 }
 
-// The visits may be in any order, and one that's there twice counts once.
-pub fn combine(plan: ZonePlan, visits: [Visit]) -> Tally {
+// The visits may be in any order, and one that's there twice counts once. Those that are
+// `unclosed` give no readings, but still show where a product is.
+pub fn combine(plan: ZonePlan, visits: [Visit], unclosed: [Visit]) -> Tally {
   claim if succeeds {
-    identical(result.plan, plan) and identical(result.visits, visits)
+    identical(result.plan, plan)
+      and identical(result.visits, visits)
+      and identical(result.unclosed, unclosed)
   }
 
   zones_by_sku = places_in(plan, visits)
   first_counts = first_counts_in(visits)
   recounts = recounts_in(visits, first_counts)
   missing_zones = plan.zones.keys().filter(zone => not first_counts.has(zone))
-  Tally { plan, visits: proof_only(visits), first_counts, recounts, zones_by_sku, missing_zones }
+  Tally {
+    plan,
+    visits: proof_only(visits),
+    unclosed: proof_only(unclosed),
+    first_counts,
+    recounts,
+    being_counted: skus_being_counted(unclosed, first_counts),
+    zones_by_sku,
+    missing_zones,
+  }
+}
+
+fn skus_being_counted(unclosed: [Visit], first_counts: Map<Zone, Visit>) -> Set<Sku> {
+  claim every sku: Sku {
+    result.has(sku)
+      == any visit in unclosed { visit.readings.has(sku) and not first_counts.has(visit.zone) }
+  }
+
+  var skus = Set<Sku>()
+  for visit in unclosed {
+    if not first_counts.has(visit.zone) { skus.extend(visit.readings.keys()) }
+  }
+
+  skus
 }
 
 fn places_in(plan: ZonePlan, visits: [Visit]) -> Map<Sku, List<Zone>> {
@@ -206,7 +237,8 @@ pub fn Tally.skus(self) -> List<Sku> {
 
 // Returns none until all the product's zones are in.
 pub fn Tally.count_of(self, sku: Sku) -> Count? {
-  claim (result is not none) == is_ready(sku, @plan, @visits)
+  claim (result is not none)
+    == (is_ready(sku, @plan, @visits) and not is_being_counted(sku, @visits, @unclosed))
 
   // The count has each of the product's zones once, and no others.
   claim if result is some(count) {
@@ -219,6 +251,8 @@ pub fn Tally.count_of(self, sku: Sku) -> Count? {
   claim if result is some(count) {
     every counted in count.zones { is_latest(counted, sku, @visits) }
   }
+
+  if @being_counted.has(sku) { return none }
 
   // A product that the plan doesn't place might turn up in any zone.
   if not @plan.zones_by_sku.has(sku) and not @missing_zones.is_empty() { return none }
@@ -285,6 +319,11 @@ spec fn is_ready(sku: Sku, plan: ZonePlan, visits: [Visit]) -> Bool {
       none => (any visit in visits { visit.readings.has(sku) })
         and every zone in plan.zones { is_in(zone, visits) }
     }
+}
+
+// Whether a visit that's still open has found the product in a zone that isn't in.
+spec fn is_being_counted(sku: Sku, visits: [Visit], unclosed: [Visit]) -> Bool {
+  any visit in unclosed { visit.readings.has(sku) and not is_in(visit.zone, visits) }
 }
 
 // A zone's reading is its latest recount, or else its first count. It replaced the one just before.
