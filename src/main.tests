@@ -297,9 +297,7 @@ fn write_rice(file: Str, clock: Str, visit: Str, zone: Str, rice: Int) {
   ]))
 }
 
-// The books only say when the last scan was, so this looks just like a file that has come in late.
-// README.md says so, and it's an open question in NOTES.md.
-test "a missing file isn't caught if another has a later scan, and a run with them all mends it" {
+test "a run that lacks a recount or a find doesn't undo it, even if it has a later scan" {
   with_shop(() => {
     Peers.stock("rice", 30)
     write_rice("a.csv", "09:00", "count", "aisle", 7)
@@ -309,10 +307,10 @@ test "a missing file isn't caught if another has a later scan, and a run with th
     write_rice("d.csv", "15:00", "recount", "back", 20)
     expect stocktake("a.csv b.csv c.csv d.csv").exit_code == 0 and Peers.on_hand("rice") == 30
 
-    expect stocktake("a.csv b.csv d.csv").exit_code == 0 and Peers.on_hand("rice") == 27
-    expect stocktake("a.csv b.csv c.csv").exit_code == 1 and Peers.on_hand("rice") == 27
+    expect stocktake("a.csv b.csv d.csv").exit_code == 1 and Peers.on_hand("rice") == 30
+    expect stocktake("a.csv b.csv c.csv").exit_code == 1 and Peers.on_hand("rice") == 30
     expect stocktake("a.csv b.csv c.csv d.csv").exit_code == 0
-    expect Peers.adjustments("rice") == [0, -3, 3]
+    expect Peers.adjustments("rice") == [0]
   })
 }
 
@@ -661,6 +659,16 @@ test "several people can post at once, even if just one has the recount" {
     set_peer("shop", :ok)
     expect stocktake("a.csv b.csv c.csv").exit_code == 0
     expect Peers.on_hand("beans") == 14 and Peers.adjustments("rice") == [1]
+  })
+}
+
+test "of two people who post at once, the one who lacks a recount doesn't undo it" {
+  with_shop(() => {
+    write_rice("c.csv", "14:00", "recount", "aisle", 8)
+    write_rice("d.csv", "15:00", "recount", "back", 20)
+    files = ["a.csv b.csv c.csv d.csv", "a.csv b.csv d.csv"]
+    runs = simulate(only: [], () => tasks.map_index(2, i => stocktake(files[i])))
+    expect runs[0].exit_code == 0 and Peers.on_hand("rice") == 28
   })
 }
 
