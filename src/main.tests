@@ -706,6 +706,67 @@ test "a first count that lands late doesn't undo a recount of just one of two zo
   })
 }
 
+// ## Runs that have only some of the files
+// Rice has been counted in the aisle and the back room. Each of these visits is in a file of its
+// own.
+
+table Revisit | zone: Str | action: Str {
+  aisle_once  | "aisle"   | "recount"
+  aisle_twice | "aisle"   | "recount"
+  back_once   | "back"    | "recount"
+  tills_find  | "tills"   | "count"
+}
+
+type Hour = Int where 4 <= it <= 6
+type FileSets = List<Set<Revisit>> where it.size <= 4
+
+// The zones' visits may be in any order, or at the same time.
+fn write_revisits(hours: [Hour; 4], rice: [Int; 4]) {
+  write_rice("b.csv", "11:00", "count", "back", 20)
+  for index, visit in Revisit.all {
+    clock = if visit is :aisle_twice {
+      "1{max(hours[0], hours[1])}:30"
+    } else {
+      "1{hours[index]}:00"
+    }
+
+    write_rice("{visit.name}.csv", clock, visit.action, visit.zone, rice[index])
+  }
+}
+
+fn stocktake_with(visits: Set<Revisit>) -> CommandResult {
+  stocktake("a.csv b.csv {visits.map(visit => "{visit.name}.csv").join(" ")}")
+}
+
+// The rice in each zone, going by the last of these visits to it.
+fn shelves_after(visits: Set<Revisit>, rice: [Int; 4]) -> Map<Text, Int> {
+  var shelves = Map<Text, Int>()
+  shelves["aisle"] = 5
+  shelves["back"] = 20
+  for index, visit in Revisit.all {
+    if visits.has(visit) { shelves[visit.zone] = rice[index] }
+  }
+
+  shelves
+}
+
+test "whichever files each run has, it's refused exactly when it would undo one that was posted" (
+  hours: [Hour; 4],
+  runs: FileSets,
+) {
+  with_shop(() => {
+    rice = [6, 7, 30, 100]
+    write_revisits(hours, rice)
+    var posted = Set<Revisit>()
+    for visits in runs {
+      is_up_to_date = shelves_after(visits, rice) == shelves_after(visits.union(posted), rice)
+      expect stocktake_with(visits).exit_code == if is_up_to_date { 0 } else { 1 }
+      if is_up_to_date { posted.add_all(visits) }
+      expect Peers.on_hand("rice") == shelves_after(posted, rice).values().sum()
+    }
+  })
+}
+
 // ## A model of the real shelves
 // The model knows which shelf each sale came from, and by how much each counter miscounted. It does
 // none of the program's arithmetic: the books just have to end up matching the shelves.

@@ -344,3 +344,24 @@ pub proof fn recount_posts_the_difference(
       and second.due() == alone.due() - first.due()
   }
 }
+
+// Once a count has landed, no count with older news of one of its recounted zones can be posted.
+pub proof fn recount_is_never_undone(
+  count: Count,
+  other: Count,
+  policy: Policy,
+  before: Books,
+  after: Books,
+) {
+  claim if assess(count, before, policy) is :measured(first)
+      and has_landed(first, count, policy, before, after)
+      and assess(other, after, policy) is :measured(_) {
+    every posted in count.zones {
+      posted.replaced is none or any counted in other.zones {
+        counted.zone == posted.zone
+          and counted.replaced is not none
+          and counted.reading.until >= posted.reading.until
+      }
+    }
+  }
+}
