@@ -15,10 +15,9 @@ SPEC.md is a short brief, so these were decided without the owner.
    number. A fraction is refused, and never rounded.
 6. **Do the scanners' and the tills' clocks agree?** They're taken to, and goods are taken to leave
    the shelf when they're paid for, unless `--margin` gives some slack.
-7. **Should every missing file be caught?** It isn't. A run that lacks one zone's recount undoes it if
-   another zone was recounted later (README.md, "If a file is left out"). With only `counted_at` in
-   the books, that looks the same as a recount that's uploaded late, which has to be posted. To tell
-   them apart, the shop would have to keep each zone's time with an adjustment.
+7. **Can the shop keep an adjustment's `revisions`?** It's taken to (README.md, "The shop's API").
+   Without them, a run that lacks one zone's recount can't be told from a recount that's uploaded
+   late, and undoes it.
 
 ## Rules that must always hold
 1. A sale made after the count is never erased or subtracted twice.
@@ -26,7 +25,8 @@ SPEC.md is a short brief, so these were decided without the owner.
 3. A later recount posts exactly the whole-unit difference from what was already applied.
 4. No adjustment lands twice, whatever is lost, retried or run again, and only those that didn't land
    are resent.
-5. A recount replaces the count before it, and a file that's uploaded twice counts once.
+5. A recount replaces the count before it, and a run that lacks it doesn't undo it. A file that's
+   uploaded twice counts once.
 6. Large discrepancies, and products that sold between the counts of two zones, go on the recount
    sheet.
 

@@ -3,7 +3,15 @@ import json { Json }
 import server/scenarios { FakeResponse, PeerRequest, Peers }
 import ./helpers { at }
 
-data Entry is Json { at: Moment, units: Int, stocktake: Text? = none, counted_at: Moment? = none }
+data Revised is Json { zone: Text, recounted_at: Moment? }
+
+data Entry is Json {
+  at: Moment,
+  units: Int,
+  stocktake: Text? = none,
+  counted_at: Moment? = none,
+  revisions: List<Revised>? = none,
+}
 
 data Ledger is Json {
   on_hand: Int,
@@ -15,7 +23,15 @@ data Ledger is Json {
 
 data Query is Json { stocktake: Text, since: Moment, skus: List<Text> }
 
-data Item is Json { id: Text, sku: Text, units: Int, stocktake: Text, counted_at: Moment }
+data Item is Json {
+  id: Text,
+  sku: Text,
+  units: Int,
+  stocktake: Text,
+  counted_at: Moment,
+  revisions: List<Revised>,
+}
+
 data Posting is Json { adjustments: List<Item> }
 data Result is Json { id: Text, status: Text, reason: Text? = none }
 
@@ -69,6 +85,11 @@ pub fn FakeShop.plan_mishaps(edit self, sku: Str, mishaps: [Mishap]) {
 // The next requests to /stock/NAME get this status, and do nothing.
 pub fn FakeShop.plan_refusals(edit self, name: Str, status: Int, times: Size) {
   @refusals[name] = List.filled(times, status)
+}
+
+// This leaves the product's books as a shop that doesn't keep revisions would have them.
+pub fn FakeShop.forget_revisions(edit self, sku: Str) {
+  for edit entry in @ledgers[sku].adjustments { entry.revisions = none }
 }
 
 pub fn FakeShop.on_hand(self, sku: Str) -> Int { @ledgers[sku].on_hand }
@@ -156,6 +177,7 @@ fn FakeShop.apply(edit self, item: Item, now: Moment) -> Text {
     units: item.units,
     stocktake: item.stocktake,
     counted_at: item.counted_at,
+    revisions: item.revisions,
   })
 
   "applied"

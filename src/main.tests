@@ -314,6 +314,27 @@ test "a run that lacks a recount or a find doesn't undo it, even if it has a lat
   })
 }
 
+test "without revisions in the books, a recount is posted once, and its last scan isn't undone" {
+  with_shop(() => {
+    write_recount("c.csv", "14:00", 14)
+    expect stocktake("a.csv c.csv").exit_code == 0
+    Peers.forget_revisions("beans")
+    expect stocktake("a.csv c.csv").exit_code == 0 and stocktake("a.csv").exit_code == 1
+    expect Peers.postings == ["beans -1"]
+  })
+}
+
+test "a find that has been posted can be added to the plan" {
+  with_shop(() => {
+    write_rice("b.csv", "11:00", "count", "back", 20)
+    write_rice("c.csv", "10:00", "count", "tills", 3)
+    expect stocktake("a.csv b.csv c.csv").exit_code == 0
+    write_file("plan.csv", plan_file + "tills,rice\n")
+    expect stocktake("a.csv b.csv c.csv")
+      == CommandResult { stdout: "2 products, 2 already right\n" }
+  })
+}
+
 test "a run that lacks a planned zone's first count leaves its products alone" {
   with_shop(() => {
     _ = stocktake("a.csv b.csv")

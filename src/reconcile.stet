@@ -1,5 +1,5 @@
 // Compares a product's count with the shop's books, as they stood when it was counted.
-import ./books { Books, Movement, PastAdjustment }
+import ./books { Books, Movement, PastAdjustment, Revision }
 import ./names { Name }
 import ./scanner { Reading }
 import ./tally { Count }
@@ -15,7 +15,7 @@ pub type Finding =
   | unsure(Doubt)
   | too_early  // The shop may not have recorded all that was sold before the count.
   | not_in_books
-  | outdated  // The product has been adjusted from a later count than this one.
+  | outdated  // The product has been adjusted from a scan that this count doesn't know of.
 
 // Why a count can't be compared with the books.
 pub table Doubt          | message: Str {
@@ -102,7 +102,7 @@ pub fn assess(count: Count, books: Books, policy: Policy) -> Finding {
 
   total = count.total()
   ours = books.adjustments.filter(past => past.stocktake == policy.stocktake)
-  if ours.any(past => past.counted_at is some(at) and at > total.until) { return :outdated }
+  if ours.any(past => is_ahead_of(count, past)) { return :outdated }
   if books.complete_until <= total.until + policy.margin { return :too_early }
   if doubt_about(total, books, policy) is some(doubt) { return :unsure(doubt) }
 
@@ -113,8 +113,25 @@ pub fn assess(count: Count, books: Books, policy: Policy) -> Finding {
     applied,
     adjustments: ours.size,
     is_confirmed: count.replaced_total() is some(earlier) and agree(earlier, total, books),
-    is_unposted_revision: count.is_revised and not ours.any(past => past.counted_at == total.until),
+    is_unposted_revision: not count.revisions().is_empty()
+      and not ours.any(past => past.counted_at == total.until),
   })
+}
+
+// To post the count over such an adjustment would undo a scan that's missing from this run's files.
+fn is_ahead_of(count: Count, past: PastAdjustment) -> Bool {
+  (past.counted_at is some(at) and at > count.total().until)
+    or (past.revisions is some(revisions) and not revisions.all(each => has_reached(count, each)))
+}
+
+// This doesn't ask whether a find is still a stray, since its zone may have been added to the plan.
+fn has_reached(count: Count, revision: Revision) -> Bool {
+  count.zones.any(
+    counted => counted.zone == revision.zone and match revision.recounted_at {
+      some(at) => counted.replaced is not none and counted.reading.until >= at
+      none => true
+    }
+  )
 }
 
 // Two counts agree if what was sold and delivered between them explains their difference.
@@ -194,8 +211,17 @@ spec fn units_between(after: Moment, until: Moment, movements: [Movement]) -> In
 spec fn has_later_count(count: Count, books: Books, policy: Policy) -> Bool {
   any past in books.adjustments {
     past.stocktake == policy.stocktake
-      and past.counted_at is some(at)
-      and every zone in count.zones { zone.reading.until < at }
+      and ((past.counted_at is some(at) and every zone in count.zones { zone.reading.until < at })
+        or (past.revisions is some(all) and any revision in all { lacks(count, revision) }))
+  }
+}
+
+// Whether the count is without the revision's zone, or has it from before that recount.
+spec fn lacks(count: Count, revision: Revision) -> Bool {
+  every counted in count.zones {
+    if counted.zone == revision.zone {
+      revision.recounted_at is some(at) and (counted.replaced is none or counted.reading.until < at)
+    }
   }
 }
 
@@ -224,6 +250,7 @@ spec fn has_landed(
     and landed.units == measure.discrepancy - measure.applied
     and landed.stocktake == policy.stocktake
     and landed.counted_at == count.total().until
+    and landed.revisions == some(count.revisions())
     and after.on_hand == before.on_hand + landed.units
     and after.complete_until == before.complete_until
     and after.sales == before.sales
@@ -339,13 +366,19 @@ pub proof fn recount_posts_the_difference(
   claim if assess(count, before, policy) is :measured(first)
       and has_landed(first, count, policy, before, after)
       and assess(recount, before, policy) is :measured(alone)
-      and recount.total().until >= count.total().until {
+      and every earlier in count.zones {
+        any later in recount.zones {
+          later.zone == earlier.zone
+            and later.reading.until >= earlier.reading.until
+            and (later.replaced is not none or earlier.replaced is none)
+        }
+      } {
     assess(recount, after, policy) is :measured(second)
       and second.due() == alone.due() - first.due()
   }
 }
 
-// Once a count has landed, no count with older news of one of its recounted zones can be posted.
+// Once a count has landed, none can be posted that lacks one of its recounts or finds.
 pub proof fn recount_is_never_undone(
   count: Count,
   other: Count,
@@ -357,10 +390,14 @@ pub proof fn recount_is_never_undone(
       and has_landed(first, count, policy, before, after)
       and assess(other, after, policy) is :measured(_) {
     every posted in count.zones {
-      posted.replaced is none or any counted in other.zones {
-        counted.zone == posted.zone
-          and counted.replaced is not none
-          and counted.reading.until >= posted.reading.until
+      if posted.replaced is not none {
+        any counted in other.zones {
+          counted.zone == posted.zone
+            and counted.replaced is not none
+            and counted.reading.until >= posted.reading.until
+        }
+      } else if posted.is_stray {
+        any counted in other.zones { counted.zone == posted.zone }
       }
     }
   }

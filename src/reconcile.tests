@@ -46,7 +46,14 @@ fn Books.deliver(take self, clock: Str, units: Units) -> Books {
 }
 
 fn Books.adjust(take self, clock: Str, units: Units, stocktake: Text?, counted: Str) -> Books {
-  past = PastAdjustment { at: at(clock), units, stocktake, counted_at: at(counted) }
+  past = PastAdjustment {
+    at: at(clock),
+    units,
+    stocktake,
+    counted_at: at(counted),
+    revisions: none,
+  }
+
   Books { ..self, on_hand: @on_hand + units, adjustments: @adjustments + [past] }
 }
 

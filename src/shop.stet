@@ -1,7 +1,7 @@
 // The shop's HTTP API, which README.md describes.
 import json { Json }
 import web
-import ./books { Books }
+import ./books { Books, Revision }
 import ./names { Name, Sku }
 import ./reconcile { Measure }
 import ./tally { Count }
@@ -39,6 +39,7 @@ pub type Adjustment {
   units: Int,
   stocktake: Name,
   counted_at: Moment,
+  revisions: List<Revision>,
 }
 
 Adjustment is Json
@@ -46,6 +47,7 @@ Adjustment is Json
 pub fn Adjustment.new(stocktake: Name, count: Count, measure: Measure) -> Adjustment {
   claim result.sku == count.sku and result.units == measure.discrepancy - measure.applied
   claim result.stocktake == stocktake and result.counted_at == count.total().until
+  claim result.revisions == count.revisions()
   claim result.id == adjustment_id(stocktake, count.sku, measure.adjustments + 1)
 
   Adjustment {
@@ -54,6 +56,7 @@ pub fn Adjustment.new(stocktake: Name, count: Count, measure: Measure) -> Adjust
     units: measure.due(),
     stocktake,
     counted_at: count.total().until,
+    revisions: count.revisions(),
   }
 }
 

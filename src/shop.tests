@@ -1,18 +1,36 @@
 import ./helpers { tally_of }
 
+const measure = Measure {
+  discrepancy: -1,
+  applied: -3,
+  adjustments: 2,
+  is_confirmed: false,
+  is_unposted_revision: false,
+}
+
 // A later release has to give the same ids, or a request from this one could land beside its own.
 test "an adjustment's id names its stocktake, its product and its number" {
   counted = tally_of(["09:00 count aisle", "09:05 close aisle"])
   count = counted.count_of("beans") else panic("its zone is in")
-  measure = Measure {
-    discrepancy: -1,
-    applied: -3,
-    adjustments: 2,
-    is_confirmed: false,
-    is_unposted_revision: false,
-  }
-
   expect Adjustment.new("2027-01", count, measure).id == "2027-01/beans/3"
+}
+
+// A later release has to read the revisions that this one left in the books.
+test "an adjustment names the zones where the product was recounted, or found outside the plan" {
+  counted = tally_of([
+    "09:00 count aisle",
+    "09:05 close aisle",
+    "10:00 count tills",
+    "10:01 scan tills beans 3",
+    "10:05 close tills",
+    "14:00 recount aisle",
+    "14:01 scan aisle beans 12",
+    "14:05 close aisle",
+  ])
+  count = counted.count_of("beans") else panic("its zones are in")
+  expect json.encode(Adjustment.new("2027-01", count, measure)).ends_with(
+    `"revisions":[{"zone":"aisle","recounted_at":"2027-02-28T14:01:00.000Z"},{"zone":"tills"}]}`
+  )
 }
 
 test adjustment_id {

@@ -1,20 +1,30 @@
 // Combines the crew's visits into one count for each product.
+import ./books { Revision }
 import ./names { Sku, Zone }
 import ./scanner { Reading, Visit }
 import ./zone_plan { ZonePlan, lists_each_once }
 
 // The latest reading of a product in one zone, and the reading that it replaced, if it's a recount.
-pub data ZoneCount { zone: Zone, reading: Reading, replaced: Reading? }
-  where (replaced?.until else reading.until) <= reading.until
+pub data ZoneCount {
+  zone: Zone,
+  reading: Reading,
+  replaced: Reading?,
+  is_stray: Bool,  // whether the plan puts the product in other zones only
+} where (replaced?.until else reading.until) <= reading.until
+
+fn ZoneCount.revision(self) -> Revision? {
+  if @replaced is not none {
+    return Revision { zone: @zone, recounted_at: @reading.until }
+  }
+
+  if @is_stray { Revision { zone: @zone, recounted_at: none } } else { none }
+}
 
 // Only `Tally.count_of` makes one, so a product that has a Count has all its zones in.
-pub type Count {
-  pub readonly sku: Sku,
-  pub readonly zones: List<ZoneCount>,
-  // A run with fewer files may have had another count: before a recount, or before some of the
-  // product was found outside its planned zones.
-  pub readonly is_revised: Bool,
-} where zones.size > 0
+pub type Count { pub readonly sku: Sku, pub readonly zones: List<ZoneCount> } where zones.size > 0
+
+// What a run with fewer files could lack, and still have a count of the product.
+pub fn Count.revisions(self) -> List<Revision> { @zones.filter_map(zone => zone.revision()) }
 
 // The units in all the product's zones, and the time from the first of those readings to the last.
 pub fn Count.total(self) -> Reading {
@@ -252,6 +262,12 @@ pub fn Tally.count_of(self, sku: Sku) -> Count? {
     every counted in count.zones { is_latest(counted, sku, @visits) }
   }
 
+  claim if result is some(count) {
+    every counted in count.zones {
+      counted.is_stray == is_outside_plan(counted.zone, sku, @plan)
+    }
+  }
+
   if @being_counted.has(sku) { return none }
 
   // A product that the plan doesn't place might turn up in any zone.
@@ -269,14 +285,14 @@ pub fn Tally.count_of(self, sku: Sku) -> Count? {
     zones.push(@zone_count(first, sku))
   }
 
-  has_strays = @plan.zones_by_sku.get(sku) is some(planned) and zones.size > planned.size
-  Count { sku, zones, is_revised: has_strays or zones.any(zone => zone.replaced is not none) }
+  Count { sku, zones }
 }
 
 fn Tally.zone_count(self, first: Visit, sku: Sku) -> ZoneCount {
   proved require not first.is_recount and any visit in @visits { identical(visit, first) }
 
   claim result.zone == first.zone and is_latest(result, sku, @visits)
+  claim result.is_stray == is_outside_plan(first.zone, sku, @plan)
 
   // If the product wasn't scanned, its shelf was empty at some time during the visit.
   first_reading = first.readings.get(sku)
@@ -290,10 +306,11 @@ fn Tally.zone_count(self, first: Visit, sku: Sku) -> ZoneCount {
     if recount_in(visit, zone, sku) is some(reading) { recounts.has(reading) }
   }
 
+  is_stray = @plan.zones_by_sku.get(sku) is some(planned) and not planned.has(zone)
   match recounts {
-    [] => ZoneCount { zone, reading: first_reading, replaced: none }
-    [only] => ZoneCount { zone, reading: only, replaced: first_reading }
-    [.., before, latest] => ZoneCount { zone, reading: latest, replaced: before }
+    [] => ZoneCount { zone, reading: first_reading, replaced: none, is_stray }
+    [only] => ZoneCount { zone, reading: only, replaced: first_reading, is_stray }
+    [.., before, latest] => ZoneCount { zone, reading: latest, replaced: before, is_stray }
   }
 }
 
@@ -307,6 +324,10 @@ spec fn is_in(zone: Zone, visits: [Visit]) -> Bool {
 spec fn is_place(zone: Zone, sku: Sku, plan: ZonePlan, visits: [Visit]) -> Bool {
   (plan.zones_by_sku.get(sku) is some(planned) and planned.has(zone))
     or any visit in visits { visit.zone == zone and visit.readings.has(sku) }
+}
+
+spec fn is_outside_plan(zone: Zone, sku: Sku, plan: ZonePlan) -> Bool {
+  plan.zones_by_sku.get(sku) is some(planned) and every place in planned { place != zone }
 }
 
 // Whether all the product's zones are in. One that the plan doesn't place needs every zone.
