@@ -727,6 +727,23 @@ test "a first count that lands late doesn't undo a recount of just one of two zo
   })
 }
 
+test "a recount that lands late doesn't undo the next, if another zone's came after both" {
+  with_shop(() => {
+    write_rice("c.csv", "14:00", "recount", "aisle", 50)
+    write_rice("d.csv", "14:30", "recount", "aisle", 5)
+    write_rice("e.csv", "15:00", "recount", "back", 20)
+    expect stocktake("a.csv b.csv e.csv").exit_code == 0
+
+    set_peer_behavior("shop", Behavior { path: "/stock/adjustments", response: :late(5m) })
+    expect stocktake("a.csv b.csv c.csv e.csv").exit_code == 3
+
+    set_peer("shop", :ok)
+    expect stocktake("a.csv b.csv c.csv d.csv e.csv").exit_code == 0
+    wait(10m)
+    expect Peers.on_hand("rice") == 25
+  })
+}
+
 // ## Runs that have only some of the files
 // Rice has been counted in the aisle and the back room. Each of these visits is in a file of its
 // own.
