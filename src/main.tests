@@ -805,6 +805,28 @@ test "whichever files each run has, it's refused exactly when it would undo one 
   })
 }
 
+// Only the aisle's recounts find a difference, so many of the adjustments are 0.
+test "whichever file's request lands late, the books keep what the last run found" {
+  with_shop(() => {
+    rice = [6, each(5, 7), 20, 0]
+    var hours: [Hour; 4] = [4; 4]
+    hours[each(1..4)] = 5  // Any zone may have the last scan.
+    write_revisits(hours, rice)
+    first = each(Revisit.all)
+    expect stocktake_with(Set.of([first])).exit_code == 0
+
+    // This run has nothing to post if it has no newer file.
+    late = Behavior { path: "/stock/adjustments", response: :late(5m) }
+    set_peer_behavior("shop", late, optional: true)
+    _ = stocktake_with(Set.of([first, each(Revisit.all)]))
+
+    set_peer("shop", :ok)
+    expect stocktake_with(Set.of(Revisit.all)).exit_code == 0
+    wait(10m)
+    expect Peers.on_hand("rice") == rice[1] + 20
+  })
+}
+
 // ## A model of the real shelves
 // The model knows which shelf each sale came from, and by how much each counter miscounted. It does
 // none of the program's arithmetic: the books just have to end up matching the shelves.

@@ -402,3 +402,20 @@ pub proof fn recount_is_never_undone(
     }
   }
 }
+
+// A run isn't done with a product until the books have each of its recounts and finds. So that has
+// used up the id of any request that was made without one, and is still on its way.
+pub proof fn settled_count_is_on_record(count: Count, books: Books, policy: Policy) {
+  require every past in books.adjustments {
+    past.stocktake != policy.stocktake or past.revisions is not none
+  }
+
+  claim if assess(count, books, policy) is :measured(measure) {
+    measure.is_settled()
+      == (measure.discrepancy == measure.applied and every revision in count.revisions() {
+        any past in books.adjustments {
+          past.stocktake == policy.stocktake and past.revisions is some(all) and all.has(revision)
+        }
+      })
+  }
+}
