@@ -49,8 +49,6 @@ SPEC.md is a short brief, so these were decided without the owner.
   instant.
 - A recount, or a find outside the planned zones, is posted once even if its difference is 0, so that
   an earlier request that's still on its way can't undo it. A first count that matches posts nothing.
-  Nor does a difference of 0 if the product's last scan has already been posted, so there a late
-  request can leave the books wrong until the next run.
 - A batch is tried five times, and the books are read again before each resend. A rejected adjustment
   isn't resent until the next run. If a whole request is refused or keeps failing, posting stops.
   Within a try, a request that the shop turns away unread, as with a 429, is repeated as it is.

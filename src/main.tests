@@ -344,15 +344,14 @@ test "a run that lacks a planned zone's first count leaves its products alone" {
   })
 }
 
-test "a recount that's uploaded after a later one of another zone posts its difference, if any" {
+test "a recount that's uploaded after a later one of another zone posts its difference, even 0" {
   with_shop(() => {
     write_rice("d.csv", "15:00", "recount", "back", 20)
     _ = stocktake("a.csv b.csv d.csv")
     rice = each(5, 7)
     write_rice("c.csv", "14:00", "recount", "aisle", rice)
     expect stocktake("a.csv b.csv c.csv d.csv").exit_code == 0
-    expect Peers.adjustments("rice")[1..].map(units => "{units}").join(",")
-      == if rice == 5 { "" } else { "2" }
+    expect Peers.adjustments("rice") == [1, rice - 5]
   })
 }
 

@@ -29,7 +29,7 @@ pub data Measure {
   applied: Int,                // the sum of this stocktake's adjustments so far
   adjustments: Int,            // how many of those there are
   is_confirmed: Bool,          // whether a recount of every zone agrees with the count before it
-  is_unposted_revision: Bool,  // whether the count is revised, and the shop has yet to hear of it
+  is_unposted_revision: Bool,  // whether it has a recount or a find that the shop hasn't heard of
 }
 
 pub fn Measure.due(self) -> Int { @discrepancy - @applied }
@@ -90,6 +90,14 @@ pub fn assess(count: Count, books: Books, policy: Policy) -> Finding {
     measure.applied == own.sum(past => past.units) and measure.adjustments == own.size
   }
 
+  // A run isn't done with a product until the books have each of its recounts and finds. That uses
+  // up the id of any request that was made without one, and is still on its way.
+  claim if result is :measured(measure) and keeps_revisions(books, policy) {
+    measure.is_settled()
+      == (measure.discrepancy == measure.applied
+        and every revision in count.revisions() { is_on_record(revision, books, policy) })
+  }
+
   // A recount confirms the count before it if what was sold and delivered between them explains it.
   claim if result is :measured(measure) {
     measure.is_confirmed
@@ -113,8 +121,7 @@ pub fn assess(count: Count, books: Books, policy: Policy) -> Finding {
     applied,
     adjustments: ours.size,
     is_confirmed: count.replaced_total() is some(earlier) and agree(earlier, total, books),
-    is_unposted_revision: not count.revisions().is_empty()
-      and not ours.any(past => past.counted_at == total.until),
+    is_unposted_revision: count.revisions().any(each => not is_posted(each, total, ours)),
   })
 }
 
@@ -132,6 +139,13 @@ fn has_reached(count: Count, revision: Revision) -> Bool {
       none => true
     }
   )
+}
+
+fn is_posted(revision: Revision, total: Reading, ours: [PastAdjustment]) -> Bool {
+  ours.any(past => match past.revisions {
+    some(revisions) => revisions.has(revision)
+    none => past.counted_at == total.until
+  })
 }
 
 // Two counts agree if what was sold and delivered between them explains their difference.
@@ -222,6 +236,18 @@ spec fn lacks(count: Count, revision: Revision) -> Bool {
     if counted.zone == revision.zone {
       revision.recounted_at is some(at) and (counted.replaced is none or counted.reading.until < at)
     }
+  }
+}
+
+spec fn keeps_revisions(books: Books, policy: Policy) -> Bool {
+  every past in books.adjustments {
+    past.stocktake != policy.stocktake or past.revisions is not none
+  }
+}
+
+spec fn is_on_record(revision: Revision, books: Books, policy: Policy) -> Bool {
+  any past in books.adjustments {
+    past.stocktake == policy.stocktake and past.revisions is some(all) and all.has(revision)
   }
 }
 
@@ -400,22 +426,5 @@ pub proof fn recount_is_never_undone(
         any counted in other.zones { counted.zone == posted.zone }
       }
     }
-  }
-}
-
-// A run isn't done with a product until the books have each of its recounts and finds. So that has
-// used up the id of any request that was made without one, and is still on its way.
-pub proof fn settled_count_is_on_record(count: Count, books: Books, policy: Policy) {
-  require every past in books.adjustments {
-    past.stocktake != policy.stocktake or past.revisions is not none
-  }
-
-  claim if assess(count, books, policy) is :measured(measure) {
-    measure.is_settled()
-      == (measure.discrepancy == measure.applied and every revision in count.revisions() {
-        any past in books.adjustments {
-          past.stocktake == policy.stocktake and past.revisions is some(all) and all.has(revision)
-        }
-      })
   }
 }

@@ -24,7 +24,11 @@ fn ZoneCount.revision(self) -> Revision? {
 pub type Count { pub readonly sku: Sku, pub readonly zones: List<ZoneCount> } where zones.size > 0
 
 // What a run with fewer files could lack, and still have a count of the product.
-pub fn Count.revisions(self) -> List<Revision> { @zones.filter_map(zone => zone.revision()) }
+pub fn Count.revisions(self) -> List<Revision> {
+  claim result.size == @zones.count(zone => zone.replaced is not none or zone.is_stray)
+
+  @zones.filter_map(zone => zone.revision())
+}
 
 // The units in all the product's zones, and the time from the first of those readings to the last.
 pub fn Count.total(self) -> Reading {
