@@ -177,6 +177,15 @@ test "bad input is refused before the shop is called" {
   })
 }
 
+test "an upload that's empty, or isn't a scanner's file at all, is refused" {
+  with_shop(() => {
+    write_file("c.csv", each("", "Upload failed\n", "\u{0}\u{0}\u{0}\u{0}"))
+    run = stocktake("a.csv c.csv")
+    expect run.exit_code == 2 and run.stderr.starts_with("stocktake: c.csv: line 1: ")
+    expect Peers.postings.is_empty()
+  })
+}
+
 test "a bad plan or option is refused before the shop is called" {
   with_shop(() => {
     option = each("", "--margin=-1s", "--batch 0", "--large 0")
