@@ -36,6 +36,15 @@ test "a file that's cut off anywhere never gives part of a visit" {
   }
 }
 
+type Heading = at | action | zone | sku | quantity | note
+
+test "a file with no rows is accepted exactly when it names every column" (left_out: Set<Heading>) {
+  headings = Heading.all.filter(heading => not left_out.has(heading)).map(heading => heading.name)
+  text = each(headings.join(","), headings.reversed().join(" , ")) + each("", "\r\n")
+  is_accepted = parse(each("", "\u{feff}") + text).visits.is_empty() catch _ { false }
+  expect is_accepted == left_out.all(heading => heading is :note)
+}
+
 test "times may have any offset" {
   text = "at,action,zone,sku,quantity\n2027-02-28T10:00:00+01:00,count,a,,\n"
     + "2027-02-28T09:05:00Z,close,a,,\n"
