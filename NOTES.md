@@ -44,9 +44,9 @@ SPEC.md is a short brief, so these were decided without the owner.
 - A recount doesn't bring a zone in. Of several recounts, the latest wins.
 - A visit that's still open where its file ends is left out, with a warning. If its zone isn't in, the
   products that it has scanned wait for that zone.
-- The whole run is refused for a bad row, a zone that isn't in the plan, two different first counts of
-  a zone, a recount that began before its zone's first count closed, or two different recounts at one
-  instant.
+- The whole run is refused for a file that's empty or lacks a column, a bad row, a zone that isn't in
+  the plan, two different first counts of a zone, a recount that began before its zone's first count
+  closed, or two different recounts at one instant.
 - A recount, or a find outside the planned zones, is posted once even if its difference is 0, so that
   an earlier request that's still on its way can't undo it. A first count that matches posts nothing.
 - A batch is tried five times, and the books are read again before each resend. A rejected adjustment

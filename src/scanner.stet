@@ -22,7 +22,10 @@ type Action = count | recount | scan | close
 // A u32 holds any real quantity, but not a barcode that was scanned into the quantity's box.
 data Row is csv.Csv { at: Moment, action: Action, zone: Zone, sku: Sku?, quantity: u32? }
 
+const columns: [Str] = ["at", "action", "zone", "sku", "quantity"]
+
 pub table Problem | message: LogLine {
+  no_header       | "expected the columns at, action, zone, sku and quantity"
   still_open      | "the zone before this one wasn't closed"
   not_open        | "this zone isn't open"
   time_went_back  | "the time is earlier than on the row before"
@@ -36,7 +39,15 @@ pub BadRow is Shown {
   fn text(self) -> LogLine { "line {@line}: {@problem.message}" }
 }
 
+fn has_header(text: Str) -> Bool {
+  rows = csv.named_reader(text, ',')
+  columns.all(column => rows.names.any(name => name.trim() == column))
+}
+
 pub fn parse(text: Str) -> Upload {
+  // A failed upload may have no rows to find fault with.
+  if not has_header(text) { fail BadRow { line: 1, problem: :no_header } }
+
   var rows = csv.named_reader(text, ','), visits = List<Visit>()
   var open: Visit? = none
   while rows.next() {
