@@ -583,6 +583,19 @@ test "the sheet never overwrites an input" {
   })
 }
 
+// This is what the shell makes of `--sheet *.csv`.
+test "a scanner's file isn't overwritten if the sheet's name is forgotten" {
+  with_shop(() => {
+    scans = read_file("a.csv")
+    run = run_command("--name spring --plan plan.csv --sheet a.csv b.csv")
+    expect read_file("a.csv") == scans
+    expect run == CommandResult {
+      exit_code: 2,
+      stderr: "stocktake: the recount sheet would overwrite a.csv\n",
+    }
+  })
+}
+
 test "the last sheet is kept if the books can't be read" {
   with_shop(() => {
     _ = stocktake("a.csv --large 1")
