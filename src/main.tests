@@ -1,8 +1,8 @@
 // These tests run the real main against a fake shop, on the morning after the count.
 import tasks
 import server/scenarios {
-  Behavior, CommandResult, Peers, checkpoint, peer_address, read_file, run_command, set_peer,
-  set_peer_behavior, wait, write_file,
+  Behavior, CommandResult, Peers, checkpoint, peer_address, read_file, read_file_bytes, run_command,
+  set_peer, set_peer_behavior, wait, write_file,
 }
 import ./fake_shop { FakeShop, Mishap }
 import ./helpers { at, plan_file, scanner_file }
@@ -593,6 +593,22 @@ test "a scanner's file isn't overwritten if the sheet's name is forgotten" {
       exit_code: 2,
       stderr: "stocktake: the recount sheet would overwrite a.csv\n",
     }
+  })
+}
+
+test "the sheet replaces what's there exactly when that isn't a scanner's file" (rest: List<u8>) {
+  with_shop(() => {
+    (first_line, is_kept) = each(
+      ("at,action,zone,sku,quantity\n", true),
+      ("\u{feff}sku, quantity, zone, action, at, counter\r\n", true),
+      ("\u{feff}zone,sku,reason\r\n", false),
+      ("zone,sku,reason,quantity\n", false),
+      ("\"", false),
+    )
+    contents = concat([first_line, rest])
+    write_file("sheet.csv", contents)
+    expect stocktake("a.csv").exit_code == if is_kept { 2 } else { 0 }
+    expect (read_file_bytes("sheet.csv") == contents) == is_kept
   })
 }
 
