@@ -39,6 +39,7 @@ SPEC.md is a short brief, so these were decided without the owner.
 - A large discrepancy stays on the sheet until every zone has been recounted and the last two counts
   agree exactly, allowing for what was sold and delivered between them.
 - The sheet lists all of a product's zones and no quantities. Each run that reads the books replaces it.
+  A run is refused if `--sheet` names an input, or any other file with a scanner's columns.
 - Stock that's found outside a product's planned zones is added to its count. A product that isn't in
   the plan waits for every zone. One that's neither planned nor scanned is left alone.
 - A recount doesn't bring a zone in. Of several recounts, the latest wins.

@@ -1,4 +1,5 @@
 import cli
+import csv
 import io
 import ./names { Name }
 import ./posting
@@ -59,11 +60,24 @@ fn read_input(file: cli.File) -> Text {
   io.read_text(file.path()) catch e { fail bad_input("{e}") }
 }
 
-fn check_sheet_is_not_input(options: Options) {
+fn check_sheet_overwrites_no_data(options: Options) {
   for input in options.files + [options.plan] {
     is_same = io.is_same_file(input.path(), options.sheet.path()) catch e { fail bad_input("{e}") }
     if is_same { fail bad_input("the recount sheet would overwrite {input}") }
   }
+
+  // `--sheet *.csv` makes the first scanner's file the sheet, and not an input.
+  has_scans = is_scanner_file(options.sheet.path()) catch e { fail bad_input("{e}") }
+  if has_scans {
+    fail bad_input("the recount sheet would overwrite {options.sheet}")
+  }
+}
+
+fn is_scanner_file(path: Path) -> Bool {
+  if io.stat(path)?.kind is not some(:file) { return false }  // To read a pipe would wait.
+
+  text = io.read(path).utf8_lossy()
+  scanner.has_header(text) catch csv.ParseError(_) { false }
 }
 
 fn run(options: Options) -> u8 {
@@ -71,7 +85,7 @@ fn run(options: Options) -> u8 {
 
   name = Name.of(options.name.trim()) else fail bad_input("--name can't be blank")
   store = shop.configured() catch e { fail bad_input("{e}") }
-  check_sheet_is_not_input(options)
+  check_sheet_overwrites_no_data(options)
   combined = read_tally(options)
   skus = combined.skus()
   counts = skus.filter_map(sku => combined.count_of(sku))

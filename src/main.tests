@@ -608,7 +608,11 @@ test "the sheet replaces what's there exactly when that isn't a scanner's file" 
     contents = concat([first_line, rest])
     write_file("sheet.csv", contents)
     expect stocktake("a.csv").exit_code == if is_kept { 2 } else { 0 }
-    expect (read_file_bytes("sheet.csv") == contents) == is_kept
+    if is_kept {
+      expect read_file_bytes("sheet.csv") == contents
+    } else {
+      expect read_file("sheet.csv") == "\u{feff}zone,sku,reason\r\n"
+    }
   })
 }
 

@@ -39,7 +39,7 @@ pub BadRow is Shown {
   fn text(self) -> LogLine { "line {@line}: {@problem.message}" }
 }
 
-fn has_header(text: Str) -> Bool {
+pub fn has_header(text: Str) -> Bool {
   rows = csv.named_reader(text, ',')
   columns.all(column => rows.names.any(name => name.trim() == column))
 }
