@@ -447,6 +447,19 @@ test "a rejected adjustment is reported, and isn't sent again until the next run
   })
 }
 
+test "a receipt's reason may be null" {
+  with_shop(() => {
+    Peers.plan_mishaps("beans", [:rejected])
+    body = `{"results":[{"id":"spring/beans/1","status":"rejected","reason":"it's delisted"},`
+      + `{"id":"spring/rice/1","status":"applied","reason":null}]}`
+    set_peer_behavior("shop", Behavior { path: "/stock/adjustments", body })
+    since = checkpoint()
+    run = stocktake("a.csv b.csv")
+    expect since.outgoing_calls("POST /stock/adjustments").size == 1
+    expect run.exit_code == 1 and run.stdout.ends_with("2 products, 1 adjusted, 1 failed\n")
+  })
+}
+
 test "the shop's reason for a rejection can't send codes to the terminal" {
   with_shop(() => {
     body = `{"results":[{"id":"spring/beans/1","status":"rejected","reason":"no\u001b[2J"}]}`
