@@ -1,3 +1,4 @@
+import ./books { PastAdjustment }
 import ./helpers { tally_of }
 
 const measure = Measure {
@@ -37,4 +38,15 @@ test adjustment_id {
   "a/b", "c", 1    => "a%2Fb/c/1"
   "a", "b/c", 1    => "a/b%2Fc/1"
   "a", "b%2Fc", 10 => "a/b%252Fc/10"
+}
+
+test "in either reply, null means the same as a field that's left out" {
+  field = each("reason", "stocktake", "counted_at", "revisions", "unknown")
+  null = ",\"{field}\":null}"
+
+  receipt = `{"id":"a/b/1","status":"` + each(Verdict.all).name + `"`
+  expect json.decode<Receipt>(receipt + null) == json.decode<Receipt>(receipt + "}")
+
+  past = `{"at":"2027-02-28T09:00:00Z","units":1`
+  expect json.decode<PastAdjustment>(past + null) == json.decode<PastAdjustment>(past + "}")
 }
