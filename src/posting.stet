@@ -147,7 +147,7 @@ fn send(shop: Shop, edit outcomes: [Outcome], batch: [Size], policy: Policy) {
     edit outcome = outcomes[index]
     match receipt.status {
       :applied => outcome.update(:measured(outcome.measure().after_landing()))
-      :rejected => outcome.progress = :rejected(receipt.reason)
+      :rejected => outcome.progress = :rejected(receipt.reason else "")
       :duplicate | :retry => {}
     }
   }

@@ -79,7 +79,7 @@ pub type Verdict =
   | retry
   | rejected
 
-pub data Receipt is Json { id: Text, status: Verdict, reason: Text = "" }
+pub data Receipt is Json { id: Text, status: Verdict, reason: Text? }
 
 data Posting is Json { adjustments: List<Adjustment> }
 data PostingReply is Json { results: List<Receipt> }
