@@ -18,6 +18,19 @@ SPEC.md is a short brief, so these were decided without the owner.
 7. **Can the shop keep an adjustment's `revisions`?** It's taken to (README.md, "The shop's API").
    Without them, a run that lacks one zone's recount can't be told from a recount that's uploaded
    late, and undoes it.
+8. **What if staff correct a product while a run is posting?** If that's after the run last read its
+   books, both adjustments land, and the loss is taken off twice. The run exits with 0, and the next
+   one puts the product on the sheet. That time includes all the earlier batches, and any wait after
+   a 429. To close the gap, the shop would have to refuse an adjustment if there's been another since
+   the books were read.
+9. **Should any sale during the stocktake hold a product that isn't in the plan?** Only one from its
+   first scan to its last does. If it sold out of another zone before the crew got there, and after
+   that last scan, the sale is subtracted twice. The same goes for stock outside a product's planned
+   zones. To be safe, such a product would have to be recounted in every zone.
+10. **Should an absurd time be refused?** It isn't. A scanner whose clock was reset to 1970 has its
+    counts posted as if they were made then, unless someone else has adjusted the product since. A
+    `--margin` of thousands of years asks for a `since` that a shop may not be able to read, and the
+    run then exits with 3. The alternative is a limit on how long a stocktake may take.
 
 ## Rules that must always hold
 1. A sale made after the count is never erased or subtracted twice.
@@ -36,8 +49,9 @@ SPEC.md is a short brief, so these were decided without the owner.
   product for a recount, even if it has just one zone.
 - So does anyone else's adjustment since the count began, which may have corrected the same loss.
 - A product that's held keeps any adjustment that it already had.
-- A large discrepancy stays on the sheet until every zone has been recounted and the last two counts
-  agree exactly, allowing for what was sold and delivered between them.
+- A discrepancy is on the sheet while it's large, until every zone has been recounted and the last two
+  counts agree exactly, allowing for what was sold and delivered between them. A product that's
+  waiting, or whose later count is missing from the files, isn't on it.
 - The sheet lists all of a product's zones and no quantities. Each run that reads the books replaces it.
   A run is refused if `--sheet` names an input, or any other file with a scanner's columns.
 - Stock that's found outside a product's planned zones is added to its count. A product that isn't in
