@@ -25,7 +25,15 @@ pub type Count { pub readonly sku: Sku, pub readonly zones: List<ZoneCount> } wh
 
 // What a run with fewer files could lack, and still have a count of the product.
 pub fn Count.revisions(self) -> List<Revision> {
-  claim result.size == @zones.count(zone => zone.replaced is not none or zone.is_stray)
+  claim every counted in @zones {
+    if counted.replaced is not none or counted.is_stray {
+      any revision in result { is_revision_of(counted, revision) }
+    }
+  }
+
+  claim every revision in result {
+    any counted in @zones { is_revision_of(counted, revision) }
+  }
 
   @zones.filter_map(zone => zone.revision())
 }
@@ -332,6 +340,13 @@ spec fn is_place(zone: Zone, sku: Sku, plan: ZonePlan, visits: [Visit]) -> Bool 
 
 spec fn is_outside_plan(zone: Zone, sku: Sku, plan: ZonePlan) -> Bool {
   plan.zones_by_sku.get(sku) is some(planned) and every place in planned { place != zone }
+}
+
+spec fn is_revision_of(counted: ZoneCount, revision: Revision) -> Bool {
+  revision.zone == counted.zone and match revision.recounted_at {
+    some(at) => counted.replaced is not none and at == counted.reading.until
+    none => counted.replaced is none and counted.is_stray
+  }
 }
 
 // Whether all the product's zones are in. One that the plan doesn't place needs every zone.
