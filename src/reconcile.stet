@@ -379,6 +379,11 @@ pub proof fn nothing_is_due_twice(count: Count, policy: Policy, before: Books, a
     and has_landed(first, count, policy, before, after)
 
   claim assess(count, after, policy) is :measured(again) and again.due() == 0 and again.is_settled()
+
+  // The adjustment that landed doesn't put its own count out of date.
+  prove every revision in count.revisions() { not lacks(count, revision) }
+  prove not has_later_count(count, before, policy)
+  prove not has_later_count(count, after, policy)
 }
 
 // A recount leaves the books where they would be if the first count had never been posted.
